@@ -1,0 +1,74 @@
+// A simulated pump, hose and arm. It knows what really reaches each bottle, which the firmware can
+// only estimate, and it panics if the firmware does something that would harm a real machine.
+import /src/firmware/rig { Pulse, PumpMode, Rig, Slot }
+
+const unloaded_pulse_seconds = 1.0 / 60.0
+const slowing_per_meter = 0.01
+const arm_seconds_per_slot = 0.5
+
+pub type Machine {
+  hose_ml: F64,
+  lift_meters: F64 = 0.0,
+  pump: PumpMode = :off,
+  arm: Slot = 0,
+  water_ml: F64 = 0.0,  // how far the water has come, from the strainer
+  pub readonly seconds: F64 = 0.0,
+  pub readonly poured_ml: [F64; rig.bottle_count] = [0.0; rig.bottle_count],
+}
+
+pub fn Machine.new(hose: rig.HoseMeters) -> Machine {
+  Machine { hose_ml: F64(hose * rig.hose_ml_per_meter) }
+}
+
+pub fn Machine.set_lift(edit self, meters: F64) { @lift_meters = meters }
+
+pub fn Machine.is_drained(self) -> Bool { @pump == :off and @water_ml == 0.0 }
+
+// The height of the water that the pump is holding up. The hose rises evenly from the creek.
+fn Machine.head_meters(self) -> F64 { @lift_meters * min(@water_ml / @hose_ml, 1.0) }
+
+fn Machine.has_water_at_sensor(self) -> Bool { @water_ml >= @hose_ml }
+
+fn Machine.pulse_seconds(self) -> F64 {
+  load = if @pump == :forward { @head_meters() } else { 0.0 }
+  unloaded_pulse_seconds * (1.0 + slowing_per_meter * load)
+}
+
+// Moves the water by one pulse of the pump, and pours whatever passes the end of the spout.
+fn Machine.move_water(edit self, seconds: F64) {
+  swept_ml = F64(rig.pulse_microliters) / 1000.0
+  slipped_ml = F64(rig.slip_per_meter) / 1000.0 * @head_meters() * seconds
+  pushed_ml = if @pump == :forward { swept_ml } else { -swept_ml }
+  reached_ml = max(@water_ml + pushed_ml - slipped_ml, 0.0)
+
+  @water_ml = min(reached_ml, @hose_ml + F64(rig.spout_ml))
+  @poured_ml[@arm] += reached_ml - @water_ml
+}
+
+pub Machine is Rig {
+  fn set_pump(edit self, mode: PumpMode) {
+    if @pump != :off and mode != :off { panic("the pump was started while it was running") }
+    @pump = mode
+  }
+
+  fn next_pulse(edit self) -> Pulse {
+    if @pump == :off { panic("a stopped pump gives no pulse") }
+    was_wet = @has_water_at_sensor()
+    seconds = @pulse_seconds()
+    @move_water(seconds)
+    @seconds += seconds
+
+    micros = (seconds * 1e6).round().to_int() else panic("a pulse takes a finite time")
+    Pulse { micros, stayed_wet: was_wet and @has_water_at_sensor() }
+  }
+
+  fn move_arm(edit self, slot: Slot) {
+    // Water that has passed the sensor would drip from the spout.
+    if @pump != :off or @water_ml > @hose_ml {
+      panic("the arm moved while water was being delivered")
+    }
+
+    @seconds += arm_seconds_per_slot * F64((slot - @arm).abs())
+    @arm = slot
+  }
+}

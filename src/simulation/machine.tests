@@ -1,0 +1,61 @@
+import sim
+import tasks
+
+fn machine_with_lift(meters: F64) -> Machine {
+  var machine = Machine(hose: 10)
+  machine.set_lift(meters)
+  machine
+}
+
+// Runs the pump, and returns how many of the pulses were dry.
+fn Machine.run(edit self, mode: PumpMode, pulses: Int) -> Int {
+  var dry = 0
+  with Rig = edit self {
+    Rig.set_pump(mode)
+    for _ in 0..pulses {
+      if not Rig.next_pulse().stayed_wet { dry += 1 }
+    }
+
+    Rig.set_pump(:off)
+  }
+
+  dry
+}
+
+test "with no lift, each pulse past the hose and the spout pours 1 mL into the arm's bottle" {
+  var machine = machine_with_lift(0.0)
+  with Rig = edit machine { Rig.move_arm(3) }
+  expect machine.run(:forward, 710 + 10 + 100) == 710
+  expect machine.poured_ml[3] == 100.0
+  expect machine.poured_ml.count(ml => ml > 0.0) == 1
+}
+
+test "with more lift, water arrives later and less is poured" {
+  var low = machine_with_lift(1.0), high = machine_with_lift(6.0)
+  expect low.run(:forward, 1500) + 150 < high.run(:forward, 1500)
+  expect high.poured_ml[0] < low.poured_ml[0] / 2.0
+}
+
+test "reversing drains the hose, and takes nothing from the bottle" {
+  var machine = machine_with_lift(0.0)
+  _ = machine.run(:forward, 800)
+  expect not machine.is_drained()
+  _ = machine.run(:reverse, 720)
+  expect machine.is_drained() and machine.poured_ml[0] == 80.0
+}
+
+fn move_arm_after(pulses: Int, is_stopped: Bool) {
+  with Rig = machine_with_lift(0.0) {
+    Rig.set_pump(:forward)
+    for _ in 0..pulses { _ = Rig.next_pulse() }
+    if is_stopped { Rig.set_pump(:off) }
+    Rig.move_arm(1)
+  }
+}
+
+test "the arm can't move while the pump runs or the spout holds water" {
+  move_arm_after(5, is_stopped: true)
+  sim.allow_panics(2)
+  expect tasks.isolated(() => move_arm_after(5, is_stopped: false)) fails tasks.StopReport { .. }
+  expect tasks.isolated(() => move_arm_after(715, is_stopped: true)) fails tasks.StopReport { .. }
+}
