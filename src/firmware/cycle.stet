@@ -1,0 +1,117 @@
+// Takes one sample: purge, place the arm, rinse, fill, and purge again.
+import ./gauge { Arrival, DoseMl, Gauge }
+import ./rig { HoseMeters, Rig, Slot }
+
+pub data Recipe { hose: HoseMeters, dose_ml: DoseMl }
+
+pub data Dose {
+  is_good: Bool,
+  estimated_ml: Size,
+  lift_mm: Size,
+  pulses: Size,  // since the water arrived
+}
+
+// The last sample left the hose empty, so a short puff is enough to blow silt off the strainer.
+const puff_pulses = 10 * rig.pulses_per_turn
+
+fn Recipe.drain_pulses(self) -> Size { gauge.hose_pulses(@hose) + 5 * rig.pulses_per_turn }
+
+// At the highest lift that can be measured, a dose takes about three pulses for each milliliter.
+fn Recipe.max_pour_pulses(self) -> Size { 4 * (@dose_ml + rig.spout_ml) }
+
+// Returns none if no dose could be started, and then nothing was poured.
+pub fn take_sample(recipe: Recipe, slot: Slot) -> Dose? {
+  // **The arm never moves while water is being delivered.** The spout has been blown clear, and the
+  // pump has been stopped and has not yet run forward.
+  claim before Rig.move_arm(_) {
+    purge returned _ and is_pump_stopped() and Rig.set_pump(mode: :forward) never called
+  }
+
+  // Water is only drawn while the arm is over the bottle that was asked for.
+  claim before Rig.set_pump(mode) {
+    if mode == :forward { last Rig.move_arm(placed) returned _ and placed == slot }
+  }
+
+  // The pump is never left running.
+  claim is_pump_stopped()
+
+  // At most one dose is poured, and it's reported just as it went.
+  claim pour.calls.size <= 1
+  claim if result is some(dose) {
+    last pour returned poured and poured == dose
+  } else {
+    pour never called
+  }
+
+  claim if result is some(dose) { dose.estimated_ml <= recipe.dose_ml }
+
+  purge(puff_pulses)
+  Rig.move_arm(slot)
+  if rinse(recipe) { fill(recipe) } else { none }
+}
+
+pub spec fn is_pump_stopped() -> Bool { last Rig.set_pump(mode) returned _ and mode == :off }
+
+fn purge(pulses: Size) {
+  Rig.set_pump(:reverse)
+  for _ in 0..pulses { _ = Rig.next_pulse() }
+  Rig.set_pump(:off)
+}
+
+// Wets the hose with the creek's water, short of the spout. Returns whether any came.
+fn rinse(recipe: Recipe) -> Bool {
+  Rig.set_pump(:forward)
+  arrival = await_water(recipe.hose)
+  Rig.set_pump(:off)
+  purge(recipe.drain_pulses())
+  arrival is not none
+}
+
+fn fill(recipe: Recipe) -> Dose? {
+  var dose: Dose? = none
+  Rig.set_pump(:forward)
+  if await_water(recipe.hose) is some(arrival)
+      and Gauge.calibrate(recipe.hose, arrival) is some(calibrated) {
+    dose = pour(recipe, calibrated)
+  }
+
+  Rig.set_pump(:off)
+  purge(recipe.drain_pulses())
+  dose
+}
+
+// Counts and times the running pump's pulses until the sensor is wet.
+fn await_water(hose: HoseMeters) -> Arrival? {
+  var micros = 0
+  for pulses in 0..gauge.latest_arrival(hose) + 1 {
+    pulse = Rig.next_pulse()
+    if pulse.stayed_wet { return Arrival { pulses, micros } }
+    micros += pulse.micros
+  }
+
+  none
+}
+
+// Lets the pump run until the dose is complete. Once the sensor is dry the gauge can't be trusted,
+// so the dose ends there.
+fn pour(recipe: Recipe, calibrated: Gauge) -> Dose {
+  proved require calibrated.poured_ml() == 0
+
+  // **A dose is good only if the sensor stayed wet throughout it,** and a full one that did is
+  // good.
+  claim result.is_good
+    == (result.estimated_ml == recipe.dose_ml
+      and every Rig.next_pulse() returned pulse { pulse.stayed_wet })
+  claim result.estimated_ml <= recipe.dose_ml
+
+  var measure = copy calibrated, pulses = 0
+  while measure.poured_ml() < recipe.dose_ml and pulses < recipe.max_pour_pulses() {
+    pulse = Rig.next_pulse()
+    pulses += 1
+    if not pulse.stayed_wet { break }
+    measure.count_pulse(pulse.micros)
+  }
+
+  estimated_ml = measure.poured_ml()
+  Dose { is_good: estimated_ml == recipe.dose_ml, estimated_ml, lift_mm: measure.lift_mm(), pulses }
+}

@@ -1,0 +1,80 @@
+import ./rig { Pulse, PumpMode }
+import /src/simulation/machine { Machine }
+
+const usual = Recipe { hose: 8, dose_ml: 200 }
+
+fn machine_with_lift(hose: HoseMeters, meters: F64) -> Machine {
+  var machine = Machine(hose)
+  machine.set_lift(meters)
+  machine
+}
+
+test "a sample purges, rinses, purges, fills and purges" with Rig = machine_with_lift(8, 3.0) {
+  expect take_sample(usual, 5)?.is_good == true
+  started = Rig.set_pump.calls.map(call => call.args.mode).filter(mode => mode != :off)
+  expect started == [:reverse, :forward, :reverse, :forward, :reverse]
+  expect Rig.is_drained()
+}
+
+test "a dose is within 3% and 2 mL of its size at any lift, and goes in one bottle" {
+  for hose in [1, 2, 4, 8, 15, 30] {
+    for dose_ml in [50, 200, 1000] {
+      for decimeters in 0..=min(hose * 10, 85) {
+        var machine = machine_with_lift(hose, F64(decimeters) / 10.0)
+        dose = try (with Rig = edit machine { take_sample(Recipe { hose, dose_ml }, 5) })
+
+        expect dose.is_good and dose.estimated_ml == dose_ml
+        expect (machine.poured_ml[5] - F64(dose_ml)).abs() <= 0.03 * F64(dose_ml) + 2.0
+        expect machine.poured_ml.count(ml => ml > 0.0) == 1
+      }
+    }
+  }
+}
+
+test "nothing is poured at a lift that's too high to measure"
+    with Rig = machine_with_lift(15, 11.0) {
+  expect take_sample(Recipe { hose: 15, dose_ml: 200 }, 0) is none
+  expect Rig.is_drained() and Rig.poured_ml[0] == 0.0
+}
+
+// A rig with no lift, whose pulses are counted from each start of the pump.
+type Scripted {
+  arrives_after: Int = 568,
+  bubble_at: Int? = none,
+  wet_micros: rig.PulseMicros = 10_000,
+  pulses: Int = 0,
+}
+
+Scripted is Rig {
+  fn set_pump(edit self, _mode: PumpMode) { @pulses = 0 }
+  fn move_arm(self, _slot: Slot) {}
+
+  fn next_pulse(edit self) -> Pulse {
+    @pulses += 1
+    if @pulses <= @arrives_after { return Pulse { micros: 10_000, stayed_wet: false } }
+    Pulse { micros: @wet_micros, stayed_wet: @bubble_at != @pulses }
+  }
+}
+
+test "one bubble anywhere in a dose interrupts it there" {
+  for pulses in 1..=209 {
+    dose = try (with Rig = (Scripted { bubble_at: 569 + pulses }) { take_sample(usual, 0) })
+    expected = if pulses <= 208 {
+      Dose { is_good: false, estimated_ml: max(pulses - 9, 0), lift_mm: 0, pulses }
+    } else {
+      Dose { is_good: true, estimated_ml: 200, lift_mm: 0, pulses: 208 }
+    }
+
+    expect dose == expected
+  }
+}
+
+test "a sensor that's stuck wet starts no dose" with Rig = Scripted { arrives_after: 0 } {
+  expect take_sample(usual, 0) is none
+}
+
+test "a pump too slow to gain on the slip is given up on"
+    with Rig = Scripted { arrives_after: 900, wet_micros: 25_000 } {
+  dose = try take_sample(usual, 0)
+  expect not dose.is_good and dose.estimated_ml == 0 and dose.pulses == 840
+}
