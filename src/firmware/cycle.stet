@@ -1,4 +1,5 @@
-// Takes one sample: purge, place the arm, rinse, fill, and purge again.
+// Takes one sample: purge, place the arm, rinse, fill, and purge again. If no water comes, it
+// reverses to clear the strainer, and tries again.
 import ./gauge { Arrival, DoseMl, Gauge }
 import ./rig { HoseMeters, Rig, Slot }
 
@@ -13,6 +14,10 @@ pub data Dose {
 
 // The last sample left the hose empty, so a short puff is enough to blow silt off the strainer.
 const puff_pulses = 10 * rig.pulses_per_turn
+
+// Most leaves let go quickly, so the long and costly purge is kept for those that don't.
+const first_clearing_pulses = 40 * rig.pulses_per_turn
+const last_clearing_pulses = 120 * rig.pulses_per_turn
 
 fn Recipe.drain_pulses(self) -> Size { gauge.hose_pulses(@hose) + 5 * rig.pulses_per_turn }
 
@@ -47,7 +52,9 @@ pub fn take_sample(recipe: Recipe, slot: Slot) -> Dose? {
 
   purge(puff_pulses)
   Rig.move_arm(slot)
-  if rinse(recipe) { fill(recipe) } else { none }
+  rinse_and_fill(recipe)
+    else retry(recipe, first_clearing_pulses)
+    else retry(recipe, last_clearing_pulses)
 }
 
 pub spec fn is_pump_stopped() -> Bool { last Rig.set_pump(mode) returned _ and mode == :off }
@@ -56,6 +63,15 @@ fn purge(pulses: Size) {
   Rig.set_pump(:reverse)
   for _ in 0..pulses { _ = Rig.next_pulse() }
   Rig.set_pump(:off)
+}
+
+fn retry(recipe: Recipe, clearing_pulses: Size) -> Dose? {
+  purge(clearing_pulses)
+  rinse_and_fill(recipe)
+}
+
+fn rinse_and_fill(recipe: Recipe) -> Dose? {
+  if rinse(recipe) { fill(recipe) } else { none }
 }
 
 // Wets the hose with the creek's water, short of the spout. Returns whether any came.

@@ -78,3 +78,40 @@ test "a pump too slow to gain on the slip is given up on"
   dose = try take_sample(usual, 0)
   expect not dose.is_good and dose.estimated_ml == 0 and dose.pulses == 840
 }
+
+test "a leaf is cleared by reversing, with no more tries than it needs" {
+  (grip, draws) = each((100, 2), (1000, 3), (3000, 4))
+  var machine = machine_with_lift(8, 3.0)
+  machine.catch_leaf(grip)
+  with Rig = edit machine { expect take_sample(usual, 0)?.is_good == true }
+  expect Rig.set_pump.calls.count(call => call.args.mode == :forward) == draws
+  expect (machine.poured_ml[0] - 200.0).abs() < 4.0
+}
+
+test "a leaf that outlasts three tries costs that sample, and not the next" {
+  var machine = machine_with_lift(8, 3.0)
+  machine.catch_leaf(grip: 4000)
+  expect (with Rig = edit machine { take_sample(usual, 0) }) is none
+  expect machine.is_drained() and machine.poured_ml[0] == 0.0
+  expect (with Rig = edit machine { take_sample(usual, 0) })?.is_good == true
+}
+
+test "among thick leaves, what's poured is what's reported" {
+  var good = 0, interrupted = 0, missed = 0
+  for seed in 0..200 {
+    var machine = Machine(8, leaves: 100, seed)
+    machine.set_lift(4.0)
+    outcome = with Rig = edit machine { take_sample(usual, 0) }
+    expect machine.is_drained()
+
+    if outcome is some(dose) {
+      expect (machine.poured_ml[0] - F64(dose.estimated_ml)).abs() < 4.0
+      if dose.is_good { good += 1 } else { interrupted += 1 }
+    } else {
+      expect machine.poured_ml[0] == 0.0
+      missed += 1
+    }
+  }
+
+  expect good > 10 and interrupted > 10 and missed > 10
+}

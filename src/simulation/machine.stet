@@ -1,13 +1,23 @@
 // A simulated pump, hose and arm. It knows what really reaches each bottle, which the firmware can
 // only estimate, and it panics if the firmware does something that would harm a real machine.
+import random
 import /src/firmware/rig { Pulse, PumpMode, Rig, Slot }
 
 const unloaded_pulse_seconds = 1.0 / 60.0
 const slowing_per_meter = 0.01
 const arm_seconds_per_slot = 0.5
 
+// The most pulses in reverse that a leaf can need before it lets go of the strainer.
+const max_leaf_grip = 4000
+
+// How many leaves are caught, on average, in 100 liters of pumping.
+pub type Leaves = Int where 0 <= it <= 1000
+
 pub type Machine {
   hose_ml: F64,
+  leaf_chance: F64,  // for each pulse forward
+  rng: random.Rng,
+  leaf_grip: Size = 0,  // 0 while the strainer is clear
   lift_meters: F64 = 0.0,
   pump: PumpMode = :off,
   arm: Slot = 0,
@@ -16,8 +26,12 @@ pub type Machine {
   pub readonly poured_ml: [F64; rig.bottle_count] = [0.0; rig.bottle_count],
 }
 
-pub fn Machine.new(hose: rig.HoseMeters) -> Machine {
-  Machine { hose_ml: F64(hose * rig.hose_ml_per_meter) }
+pub fn Machine.new(hose: rig.HoseMeters, leaves: Leaves = 0, seed: Int = 1) -> Machine {
+  Machine {
+    hose_ml: F64(hose * rig.hose_ml_per_meter),
+    leaf_chance: F64(leaves * rig.pulse_microliters) / 1e8,
+    rng: random.new(seed),
+  }
 }
 
 pub fn Machine.set_lift(edit self, meters: F64) { @lift_meters = meters }
@@ -27,7 +41,20 @@ pub fn Machine.is_drained(self) -> Bool { @pump == :off and @water_ml == 0.0 }
 // The height of the water that the pump is holding up. The hose rises evenly from the creek.
 fn Machine.head_meters(self) -> F64 { @lift_meters * min(@water_ml / @hose_ml, 1.0) }
 
-fn Machine.has_water_at_sensor(self) -> Bool { @water_ml >= @hose_ml }
+pub fn Machine.catch_leaf(edit self, grip: Size) { @leaf_grip = grip }
+
+// Behind a blocked strainer the pump only pulls air out of the water, and the sensor sees that.
+fn Machine.is_starved(self) -> Bool { @pump == :forward and @leaf_grip > 0 }
+
+fn Machine.has_water_at_sensor(self) -> Bool { @water_ml >= @hose_ml and not @is_starved() }
+
+fn Machine.move_leaves(edit self) {
+  if @pump == :reverse {
+    @leaf_grip = max(@leaf_grip - 1, 0)
+  } else if @leaf_grip == 0 and @rng.chance(@leaf_chance) {
+    @catch_leaf(@rng.between(1, max_leaf_grip))
+  }
+}
 
 fn Machine.pulse_seconds(self) -> F64 {
   load = if @pump == :forward { @head_meters() } else { 0.0 }
@@ -55,7 +82,8 @@ pub Machine is Rig {
     if @pump == :off { panic("a stopped pump gives no pulse") }
     was_wet = @has_water_at_sensor()
     seconds = @pulse_seconds()
-    @move_water(seconds)
+    @move_leaves()
+    if not @is_starved() { @move_water(seconds) }
     @seconds += seconds
 
     micros = (seconds * 1e6).round().to_int() else panic("a pulse takes a finite time")

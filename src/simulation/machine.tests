@@ -59,3 +59,15 @@ test "the arm can't move while the pump runs or the spout holds water" {
   expect tasks.isolated(() => move_arm_after(5, is_stopped: false)) fails tasks.StopReport { .. }
   expect tasks.isolated(() => move_arm_after(715, is_stopped: true)) fails tasks.StopReport { .. }
 }
+
+test "a leaf stops the water until the pump has reversed for long enough" {
+  var machine = machine_with_lift(0.0)
+  _ = machine.run(:forward, 800)
+  machine.catch_leaf(grip: 1000)
+  expect machine.run(:forward, 50) == 50 and machine.poured_ml[0] == 80.0
+
+  _ = machine.run(:reverse, 999)
+  expect machine.run(:forward, 720) == 720
+  _ = machine.run(:reverse, 1)
+  expect machine.run(:forward, 720) == 710
+}
