@@ -1,0 +1,41 @@
+fn good(ml: Size) -> Dose {
+  Dose { is_good: true, estimated_ml: ml, lift_mm: 0, pulses: ml }
+}
+
+fn interrupted(ml: Size) -> Dose { Dose { ..good(ml), is_good: false } }
+
+test "an interrupted dose takes the room of a whole one, and a missed one takes none" {
+  var rack = Rack(1000, 300)
+  rack.record_missed(2)
+  rack.record_dose(good(300), minute: 10)
+  rack.record_dose(interrupted(0), minute: 25)
+  expect rack.open_slot() == 0
+
+  rack.record_dose(interrupted(40), minute: 31)
+  expect rack.open_slot() == 1 and rack.bottles[1] == Bottle {}
+  expect rack.bottles[0] == Bottle {
+    good: 1,
+    interrupted: 2,
+    missed: 2,
+    estimated_ml: 340,
+    dosed: Minutes { first: 10, last: 31 },
+  }
+}
+
+test "every bottle takes as many doses as fit under its fill line" {
+  (capacity_ml, dose_ml, doses_each) = each(
+    (1000, 900, 1),
+    (1000, 451, 1),
+    (1000, 450, 2),
+    (1000, 200, 4),
+    (111, 50, 1),
+    (20_000, 50, 360),
+  )
+  var rack = Rack(capacity_ml, dose_ml), minute = 0
+  while rack.open_slot() is not none {
+    rack.record_dose(good(dose_ml), minute)
+    minute += 1
+  }
+
+  expect rack.bottles.all(bottle => bottle.good == doses_each)
+}
