@@ -22,6 +22,8 @@ pub const spout_ml = 10
 pub const max_pulse_micros = 25_000
 pub type PulseMicros = Int where 10_000 <= it <= max_pulse_micros
 
+pub type Liters = Int where 0 <= it <= 1 << 60
+
 pub type PumpMode = off | forward | reverse
 
 pub data Pulse {
