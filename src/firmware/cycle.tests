@@ -48,6 +48,8 @@ type Scripted {
 Scripted is Rig {
   fn set_pump(edit self, _mode: PumpMode) { @pulses = 0 }
   fn move_arm(self, _slot: Slot) {}
+  fn read_minute(self) -> Size { 0 }
+  fn read_flow_meter(self) -> rig.Liters { 0 }
 
   fn next_pulse(edit self) -> Pulse {
     @pulses += 1

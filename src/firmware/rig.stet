@@ -40,4 +40,9 @@ pub port Rig {
 
   // Returns once the arm is over that bottle. It costs nothing if the arm is there already.
   move_arm(slot: Slot)
+
+  read_minute() -> Size
+
+  // All the water that has gone down the creek since the sampler was set up.
+  read_flow_meter() -> Liters
 }

@@ -22,6 +22,7 @@ pub type Machine {
   pump: PumpMode = :off,
   arm: Slot = 0,
   water_ml: F64 = 0.0,  // how far the water has come, from the strainer
+  pub readonly creek_liters: F64 = 0.0,
   pub readonly seconds: F64 = 0.0,
   pub readonly poured_ml: [F64; rig.bottle_count] = [0.0; rig.bottle_count],
 }
@@ -35,6 +36,17 @@ pub fn Machine.new(hose: rig.HoseMeters, leaves: Leaves = 0, seed: Int = 1) -> M
 }
 
 pub fn Machine.set_lift(edit self, meters: F64) { @lift_meters = meters }
+
+pub fn Machine.add_flow(edit self, liters: F64) { @creek_liters += liters }
+
+// Whether a sample is still under way at the start of that minute.
+pub fn Machine.is_busy_at(self, minute: Size) -> Bool { @seconds > F64(minute) * 60.0 }
+
+pub fn Machine.sleep_until(edit self, minute: Size) {
+  require not @is_busy_at(minute)
+
+  @seconds = F64(minute) * 60.0
+}
 
 pub fn Machine.is_drained(self) -> Bool { @pump == :off and @water_ml == 0.0 }
 
@@ -98,5 +110,13 @@ pub Machine is Rig {
 
     @seconds += arm_seconds_per_slot * F64((slot - @arm).abs())
     @arm = slot
+  }
+
+  fn read_minute(self) -> Size {
+    (@seconds / 60.0).floor().to_int() else panic("the time is finite")
+  }
+
+  fn read_flow_meter(self) -> rig.Liters {
+    @creek_liters.round().to_int() else panic("a record's length and flows are limited")
   }
 }
