@@ -1,0 +1,62 @@
+// A sampler beside a creek. It plays a flow record a minute at a time, and keeps only the latest
+// reading.
+import /src/firmware/rig { Rig }
+import /src/firmware/sampler { Sample, Sampler, Settings }
+import ./machine { Leaves, Machine }
+import ./record { Minute, Problem, Reading }
+
+// How far the sampler is above the creek when nothing flows, in meters.
+pub type Height = F64 where 0.0 <= it <= 30.0
+
+pub data Site { height: Height, leaves: Leaves, seed: Int }
+
+pub type Station {
+  height: Height,
+  pub readonly sampler: Sampler,
+  pub readonly machine: Machine,
+  pub readonly latest: Reading? = none,
+}
+
+pub fn Station.new(settings: Settings, site: Site) -> Station {
+  Station {
+    height: site.height,
+    sampler: Sampler(settings),
+    machine: Machine(settings.hose, site.leaves, site.seed),
+  }
+}
+
+// The creek rises by half a meter at 1 m³/s, and by two meters at 16.
+fn lift_meters(height: Height, flow: F64) -> F64 { max(height - 0.5 * flow.sqrt(), 0.0) }
+
+// The flow changes in a straight line from one reading to the next.
+fn flow_at(minute: Int, from: Reading, to: Reading) -> F64 {
+  share = F64(minute - from.minute) / F64(to.minute - from.minute)
+  from.flow * (1.0 - share) + to.flow * share
+}
+
+// Runs up to the time of this reading. The first one sets the sampler up.
+pub fn Station.play<E>(edit self, to: Reading, on_sample: fn(Sample) fails E) {
+  from = @latest else {
+    @latest = to
+    @machine.sleep_until(to.minute)
+    return
+  }
+
+  if to.minute <= from.minute { fail Problem.out_of_order }
+  for minute in from.minute + 1..=to.minute {
+    flow = flow_at(minute, from, to)
+    mean_flow = (flow_at(minute - 1, from, to) + flow) / 2.0
+    @machine.add_flow(mean_flow * 60.0 * 1000.0)
+    if @wake(minute, flow) is some(sample) { on_sample(sample) }
+  }
+
+  @latest = to
+}
+
+// The creek holds its level for the minute or two that a sample takes.
+fn Station.wake(edit self, minute: Minute, flow: F64) -> Sample? {
+  if @machine.is_busy_at(minute) { return none }
+  @machine.sleep_until(minute)
+  @machine.set_lift(lift_meters(@height, flow))
+  with Rig = edit @machine { @sampler.wake() }
+}

@@ -1,0 +1,81 @@
+import /src/firmware/rig { HoseMeters }
+
+const usual = Settings { hose: 8, capacity_ml: 1000, dose_ml: 200, interval_m3: 600 }
+const clean_site = Site { height: 5.0, leaves: 0, seed: 1 }
+
+fn Station.play_all(edit self, readings: [(Minute, F64)]) -> List<Sample> {
+  var samples = List<Sample>()
+  for (minute, flow) in readings {
+    @play(Reading { minute, flow }, sample => samples.push(sample))
+  }
+
+  samples
+}
+
+test "samples come faster as the flow rises" {
+  // The flow is t / 10 after t minutes, so 3t² m³ have passed.
+  var station = Station(usual, clean_site)
+  samples = station.play_all([(1000, 0.0), (1040, 4.0)])
+  expect samples.map(sample => sample.minute - 1000) == [15, 20, 25, 29, 32, 35, 38, 40]
+  expect (station.machine.creek_liters - 4_800_000.0).abs() < 0.01
+}
+
+test "the measured lift follows the creek up and down" {
+  var station = Station(Settings { ..usual, interval_m3: 20_000 }, clean_site)
+  samples =
+    station.play_all([(0, 1.0), (400, 1.0), (401, 16.0), (420, 16.0), (421, 4.0), (500, 4.0)])
+  expect samples.map(sample => ((sample.dose?.lift_mm else 0) + 50) / 100) == [45, 30, 40]
+}
+
+test "no sample starts while another is under way" {
+  var station = Station(Settings { ..usual, hose: 30, interval_m3: 60 }, clean_site)
+  samples = station.play_all([(0, 1.0), (10, 1.0)])
+  expect samples.map(sample => (sample.minute, sample.skipped)) == [(1, 0), (4, 2), (7, 2), (10, 2)]
+}
+
+test "time can't stand still or run backward" {
+  var station = Station(usual, clean_site)
+  expect station.play_all([(5, 1.0), (each(4, 5), 1.0)]) fails :out_of_order
+}
+
+type SmallDose = Int where 50 <= it <= 300
+type Percent = Int where 0 <= it <= 100
+
+// The machine also panics if the arm moves at the wrong time.
+test "in any storm, the record matches the bottles and none overflows" (
+  hose: HoseMeters,
+  dose_ml: SmallDose,
+  height_share: Percent,
+  leaves: Leaves,
+  seed: Int,
+  storm: [(Percent, Percent); 4],
+) {
+  height = F64(min(hose, 12) * height_share) / 100.0
+  var station = Station(
+    Settings { hose, capacity_ml: 500, dose_ml, interval_m3: 3000 },
+    Site { height, leaves, seed },
+  )
+  var readings: List<(Minute, F64)> = [(0, 0.0)], minute = 0
+  for (gap, flow) in storm {
+    minute += 1 + gap
+    readings.push((minute, F64(flow) / 4.0))
+  }
+
+  samples = station.play_all(readings)
+  expect station.machine.is_drained()
+
+  var accounted_m3 = 0
+  for slot, bottle in station.sampler.rack.bottles {
+    doses = samples.filter(sample => sample.slot == slot).filter_map(sample => sample.dose)
+    expect bottle.good == doses.count(dose => dose.is_good) and bottle.doses() == doses.size
+    expect bottle.estimated_ml == doses.sum(dose => dose.estimated_ml)
+
+    poured_ml = station.machine.poured_ml[slot]
+    expect poured_ml <= 500.0
+    expect (poured_ml - F64(bottle.estimated_ml)).abs()
+      <= 0.03 * F64(bottle.estimated_ml) + 2.0 * F64(doses.size)
+    accounted_m3 += (bottle.doses() + bottle.missed) * station.sampler.pacer.interval_m3(slot)
+  }
+
+  expect accounted_m3 * 1000 == station.sampler.pacer.counted
+}
