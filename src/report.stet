@@ -1,0 +1,80 @@
+// Words what the sampler did.
+import unicode
+import ./firmware/rack { Bottle }
+import ./firmware/rig { Slot }
+import ./firmware/sampler { Sample }
+import ./simulation/station { Station }
+
+// Hours and minutes from the record's minute 0.
+fn clock(minute: Size) -> Text { "{minute / 60}:{(minute % 60).zero_pad(2)}" }
+
+pub fn sample_line(sample: Sample) -> Text {
+  var line = "{clock(sample.minute)} bottle {sample.slot + 1}: "
+  if sample.dose is some(dose) {
+    turns = (F64(dose.pulses) / F64(rig.pulses_per_turn)).to_fixed(1)
+    lift = (F64(dose.lift_mm) / 1000.0).to_fixed(1)
+    line += if dose.is_good { "good" } else { "interrupted" }
+    line += ", {dose.estimated_ml} mL in {turns} turns at a lift of {lift} m"
+  } else {
+    line += "missed, no water drawn"
+  }
+
+  if sample.skipped > 0 {
+    line += " ({sample.skipped} more missed, too close together)"
+  }
+
+  line + "\n"
+}
+
+fn bottle_row(station: Station, slot: Slot, bottle: Bottle) -> List<Text> {
+  [
+    "{slot + 1}",
+    bottle.dosed.map(minutes => clock(minutes.first)) else "-",
+    bottle.dosed.map(minutes => clock(minutes.last)) else "-",
+    "{station.sampler.pacer.interval_m3(slot)}",
+    "{bottle.good}",
+    "{bottle.interrupted}",
+    "{bottle.missed}",
+    "{bottle.estimated_ml}",
+    station.machine.poured_ml[slot].to_fixed(0),
+  ]
+}
+
+fn bottle_table(station: Station) -> Text {
+  var rows: List<List<Text>> = [
+    [
+      "Bottle", "First", "Last", "Every m3", "Good", "Interrupted", "Missed", "Estimated mL",
+      "Actual mL",
+    ],
+  ]
+
+  for slot, bottle in station.sampler.rack.bottles { rows.push(bottle_row(station, slot, bottle)) }
+  unicode.format_table(rows, List.filled(rows[0].size, unicode.Align.right))
+}
+
+fn ending(station: Station) -> Text {
+  match station.sampler.status {
+    :sampling => "The record ended with {rig.bottle_count - station.sampler.rack.full} of the bottles still open."
+    :bottles_full(minute) => "The bottles ran out at {clock(minute)}."
+  }
+}
+
+// Each good dose stands for one interval of the creek's flow.
+fn sampled_m3(station: Station) -> Int {
+  var total = 0
+  for slot, bottle in station.sampler.rack.bottles {
+    total += bottle.good * station.sampler.pacer.interval_m3(slot)
+  }
+
+  total
+}
+
+pub fn summary(station: Station) -> Text {
+  total_m3 = (station.machine.creek_liters / 1000.0).to_fixed(0)
+  """
+    {bottle_table(station)}
+    {ending(station)}
+    Flow: {total_m3} m3 in all, {sampled_m3(station)} m3 of it covered by good doses.
+
+    """
+}
