@@ -9,7 +9,7 @@ import ./firmware/rack { BottleMl }
 import ./firmware/rig { HoseMeters, Rig }
 import ./firmware/sampler { Settings }
 import ./report
-import ./simulation/machine { Leaves }
+import ./simulation/machine { BatteryMah, Leaves }
 import ./simulation/record
 import ./simulation/station { Height, Site, Station }
 
@@ -28,6 +28,7 @@ data Options {
   bottle: BottleMl = 1000,      // capacity of each of the 24 bottles
   hose: HoseMeters = 8,         // length of the hose
   height: Height = 5.0,         // the sampler's height above the creek at no flow
+  battery: BatteryMah = 7000,   // the battery's charge
   leaves: Leaves = 10,          // leaves caught in 100 liters of pumping
   seed: Int = 1,                // chooses when the leaves come
   verbose: Bool,                // print each sample as it's taken
@@ -42,6 +43,7 @@ Options is cli.Cli {
   bottle as "--bottle ML",
   hose as "--hose METERS",
   height as "--height METERS",
+  battery as "--battery MAH",
   verbose as "-v --verbose"
 }
 
@@ -59,7 +61,12 @@ fn set_up(options: Options) -> Station {
       dose_ml: options.dose,
       interval_m3: options.interval,
     },
-    Site { height: options.height, leaves: options.leaves, seed: options.seed },
+    Site {
+      height: options.height,
+      leaves: options.leaves,
+      seed: options.seed,
+      battery_mah: options.battery,
+    },
   )
 }
 

@@ -84,3 +84,11 @@ test "settings that can't work are refused" with scenarios {
     }
   })
 }
+
+test "it says when the battery stopped it" with scenarios {
+  with_tool(() => {
+    lines = run_command("steady.csv --battery 100").stdout.lines()
+    expect lines[26] == "The battery was too low for another sample at 0:01."
+    expect lines[28] == "Battery: 0 of 100 mAh used."
+  })
+}

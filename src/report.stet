@@ -56,6 +56,7 @@ fn ending(station: Station) -> Text {
   match station.sampler.status {
     :sampling => "The record ended with {rig.bottle_count - station.sampler.rack.full} of the bottles still open."
     :bottles_full(minute) => "The bottles ran out at {clock(minute)}."
+    :battery_low(minute) => "The battery was too low for another sample at {clock(minute)}."
   }
 }
 
@@ -75,6 +76,7 @@ pub fn summary(station: Station) -> Text {
     {bottle_table(station)}
     {ending(station)}
     Flow: {total_m3} m3 in all, {sampled_m3(station)} m3 of it covered by good doses.
+    Battery: {station.machine.used_mah.to_fixed(0)} of {station.machine.battery_mah} mAh used.
 
     """
 }

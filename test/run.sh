@@ -17,7 +17,7 @@ awk '$1 ~ /^[0-9]+$/ { rows++; if (($8 - $9) ^ 2 > (0.02 * $8 + 1) ^ 2) wrong++ 
 
 # The highest flow, for the longest time, into the largest bottles.
 printf '0,100000\n52596000,100000\n' |
-  "$PROGRAM" --interval 1000000000 --hose 30 --dose 10000 --bottle 20000 --leaves 0 > out
+  "$PROGRAM" --interval 1000000000 --hose 30 --dose 10000 --bottle 20000 --battery 1000000 --leaves 0 > out
 expect_line 'Flow: 315576000000000 m3 in all, 68000000000 m3 of it covered by good doses.'
 
 # A reading each minute for four years.

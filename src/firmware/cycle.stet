@@ -24,6 +24,17 @@ fn Recipe.drain_pulses(self) -> Size { gauge.hose_pulses(@hose) + 5 * rig.pulses
 // At the highest lift that can be measured, a dose takes about three pulses for each milliliter.
 fn Recipe.max_pour_pulses(self) -> Size { 4 * (@dose_ml + rig.spout_ml) }
 
+// Each try draws water twice, and drains the hose twice.
+fn Recipe.max_try_pulses(self) -> Size { 2 * (gauge.latest_arrival(@hose) + 1 + @drain_pulses()) }
+
+fn Recipe.max_pulses(self) -> Size {
+  purges = puff_pulses + first_clearing_pulses + last_clearing_pulses
+  purges + 3 * @max_try_pulses() + @max_pour_pulses()
+}
+
+// The most that one sample can take from the battery.
+pub fn Recipe.max_charge(self) -> Size { @max_pulses() * rig.max_pulse_charge + rig.max_arm_charge }
+
 // Returns none if no dose could be started, and then nothing was poured.
 pub fn take_sample(recipe: Recipe, slot: Slot) -> Dose? {
   // **The arm never moves while water is being delivered.** The spout has been blown clear, and the
@@ -39,6 +50,10 @@ pub fn take_sample(recipe: Recipe, slot: Slot) -> Dose? {
 
   // The pump is never left running.
   claim is_pump_stopped()
+
+  // Whatever the sensor says, a sample stays within its share of the battery.
+  claim Rig.next_pulse.calls.size <= recipe.max_pulses()
+  claim Rig.move_arm.calls.size <= 1
 
   // At most one dose is poured, and it's reported just as it went.
   claim pour.calls.size <= 1
@@ -60,6 +75,8 @@ pub fn take_sample(recipe: Recipe, slot: Slot) -> Dose? {
 pub spec fn is_pump_stopped() -> Bool { last Rig.set_pump(mode) returned _ and mode == :off }
 
 fn purge(pulses: Size) {
+  claim Rig.next_pulse.calls.size == pulses
+
   Rig.set_pump(:reverse)
   for _ in 0..pulses { _ = Rig.next_pulse() }
   Rig.set_pump(:off)
@@ -71,6 +88,9 @@ fn retry(recipe: Recipe, clearing_pulses: Size) -> Dose? {
 }
 
 fn rinse_and_fill(recipe: Recipe) -> Dose? {
+  claim Rig.next_pulse.calls.size <= recipe.max_try_pulses() + recipe.max_pour_pulses()
+  claim if result is none { Rig.next_pulse.calls.size <= recipe.max_try_pulses() }
+
   if rinse(recipe) { fill(recipe) } else { none }
 }
 
@@ -98,6 +118,8 @@ fn fill(recipe: Recipe) -> Dose? {
 
 // Counts and times the running pump's pulses until the sensor is wet.
 fn await_water(hose: HoseMeters) -> Arrival? {
+  claim Rig.next_pulse.calls.size <= gauge.latest_arrival(hose) + 1
+
   var micros = 0
   for pulses in 0..gauge.latest_arrival(hose) + 1 {
     pulse = Rig.next_pulse()
@@ -119,6 +141,7 @@ fn pour(recipe: Recipe, calibrated: Gauge) -> Dose {
     == (result.estimated_ml == recipe.dose_ml
       and every Rig.next_pulse() returned pulse { pulse.stayed_wet })
   claim result.estimated_ml <= recipe.dose_ml
+  claim Rig.next_pulse.calls.size <= recipe.max_pour_pulses()
 
   var measure = copy calibrated, pulses = 0
   while measure.poured_ml() < recipe.dose_ml and pulses < recipe.max_pour_pulses() {

@@ -50,6 +50,8 @@ Scripted is Rig {
   fn move_arm(self, _slot: Slot) {}
   fn read_minute(self) -> Size { 0 }
   fn read_flow_meter(self) -> rig.Liters { 0 }
+  fn read_battery(self) -> Size { 0 }
+  fn power_down(self) {}
 
   fn next_pulse(edit self) -> Pulse {
     @pulses += 1
@@ -116,4 +118,19 @@ test "among thick leaves, what's poured is what's reported" {
   }
 
   expect good > 10 and interrupted > 10 and missed > 10
+}
+
+test "a tired battery slows the pump, but doesn't change the dose" {
+  var fresh = machine_with_lift(8, 7.0), tired = machine_with_lift(8, 7.0)
+  tired.sleep_until(2_000_000)  // This takes 95% of its charge.
+  quick = try (with Rig = edit fresh { take_sample(usual, 0) })
+  slow = try (with Rig = edit tired { take_sample(usual, 0) })
+
+  expect slow.pulses > quick.pulses * 11 / 10
+  expect (tired.poured_ml[0] - 200.0).abs() < 5.0 and (slow.lift_mm - 7000).abs() < 100
+}
+
+test "a usual sample takes less than 35 mAh" with Rig = machine_with_lift(8, 4.0) {
+  _ = take_sample(usual, 0)
+  expect Rig.used_mah < 35.0
 }

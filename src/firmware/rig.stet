@@ -22,6 +22,12 @@ pub const spout_ml = 10
 pub const max_pulse_micros = 25_000
 pub type PulseMicros = Int where 10_000 <= it <= max_pulse_micros
 
+// Charge is in millicoulombs, which are milliamp-seconds. These are the most that each job can
+// take.
+pub const max_pulse_charge = 63
+pub const max_arm_charge = 3500
+pub const max_sleep_charge = 12  // until the next wake
+
 pub type Liters = Int where 0 <= it <= 1 << 60
 
 pub type PumpMode = off | forward | reverse
@@ -45,4 +51,10 @@ pub port Rig {
 
   // All the water that has gone down the creek since the sampler was set up.
   read_flow_meter() -> Liters
+
+  // The charge that's left.
+  read_battery() -> Size
+
+  // Stops drawing on the battery for good. The sampler's memory is kept.
+  power_down()
 }

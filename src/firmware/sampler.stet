@@ -13,7 +13,7 @@ pub data Settings {
   interval_m3: IntervalM3,
 } where dose_ml <= rack.fill_line_ml(capacity_ml)
 
-pub type Status = sampling | bottles_full(minute: Size)
+pub type Status = sampling | bottles_full(minute: Size) | battery_low(minute: Size)
 
 pub data Sample {
   minute: Size,
@@ -58,6 +58,11 @@ pub fn Sampler.wake(edit self) -> Sample? {
 
   claim before take_sample(recipe, _) { recipe.dose_ml == old @rack.dose_ml }
 
+  // **No sample is started that the battery might not finish.**
+  claim before take_sample(recipe, _) {
+    last Rig.read_battery() returned charge and charge >= recipe.max_charge()
+  }
+
   // **Every dose is recorded once,** as it went and against that bottle, and nothing else is.
   claim take_sample.calls.size <= 1
   claim every slot in 0..bottle_count {
@@ -71,17 +76,28 @@ pub fn Sampler.wake(edit self) -> Sample? {
   }
 
   if @status is not :sampling { return none }
+  minute = Rig.read_minute()
+  recipe = Recipe { hose: @hose, dose_ml: @rack.dose_ml }
+  if Rig.read_battery() < recipe.max_charge() + rig.max_sleep_charge {
+    @stop(:battery_low(minute))
+    return none
+  }
+
   slot = @rack.open_slot() else panic("sampling stops when the last bottle is full")
   due = @pacer.take_due(slot, Rig.read_flow_meter())
   if due == 0 { return none }
 
-  minute = Rig.read_minute()
-  dose = take_sample(Recipe { hose: @hose, dose_ml: @rack.dose_ml }, slot)
+  dose = take_sample(recipe, slot)
   @rack.record_missed(if dose is none { due } else { due - 1 })
   if dose is some(poured) { @rack.record_dose(poured, minute) }
 
-  if @rack.open_slot() is none { @status = :bottles_full(minute) }
+  if @rack.open_slot() is none { @stop(:bottles_full(minute)) }
   Sample { minute, slot, dose, skipped: due - 1 }
+}
+
+fn Sampler.stop(edit self, status: Status) {
+  @status = status
+  Rig.power_down()
 }
 
 spec fn was_dosed(slot: Int, is_good: Bool) -> Bool {

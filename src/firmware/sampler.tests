@@ -48,3 +48,14 @@ test "in a steady flow the gaps double with 12, 6, 3 and 1 bottles left, and the
   expect sampler.status == :bottles_full(1360)
   expect machine.poured_ml.all(ml => 798.0 <= ml <= 802.0)
 }
+
+test "a low battery stops sampling between samples, even if every try is wasted" {
+  var sampler = Sampler(usual), machine = Machine(8, leaves: each(0, 1000), battery_mah: 600)
+  for wake in 1..30 {
+    _ = sampler.wake_after(edit machine, minute: wake * 10, m3: 10)
+  }
+
+  expect sampler.status is :battery_low(_) and machine.is_drained()
+  expect 300.0 < machine.used_mah < 600.0
+  expect Rig.power_down.calls.size == 1
+}

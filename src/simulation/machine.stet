@@ -1,11 +1,20 @@
-// A simulated pump, hose and arm. It knows what really reaches each bottle, which the firmware can
-// only estimate, and it panics if the firmware does something that would harm a real machine.
+// A simulated pump, hose, arm and battery. It knows what really reaches each bottle, which the
+// firmware can only estimate, and it panics if the firmware does something that would harm a real
+// machine.
 import random
 import /src/firmware/rig { Pulse, PumpMode, Rig, Slot }
 
 const unloaded_pulse_seconds = 1.0 / 60.0
 const slowing_per_meter = 0.01
+const slowing_when_flat = 0.15
 const arm_seconds_per_slot = 0.5
+
+const pump_milliamps = 2000.0
+const pump_milliamps_per_meter = 30.0
+const arm_milliamps = 300.0
+const sleep_milliamps = 0.2
+
+pub type BatteryMah = Int where 1 <= it <= 1_000_000
 
 // The most pulses in reverse that a leaf can need before it lets go of the strainer.
 const max_leaf_grip = 4000
@@ -22,18 +31,29 @@ pub type Machine {
   pump: PumpMode = :off,
   arm: Slot = 0,
   water_ml: F64 = 0.0,  // how far the water has come, from the strainer
+  is_on: Bool = true,
+  pub readonly battery_mah: BatteryMah,
+  pub readonly used_mah: F64 = 0.0,
   pub readonly creek_liters: F64 = 0.0,
   pub readonly seconds: F64 = 0.0,
   pub readonly poured_ml: [F64; rig.bottle_count] = [0.0; rig.bottle_count],
 }
 
-pub fn Machine.new(hose: rig.HoseMeters, leaves: Leaves = 0, seed: Int = 1) -> Machine {
+pub fn Machine.new(
+  hose: rig.HoseMeters,
+  leaves: Leaves = 0,
+  seed: Int = 1,
+  battery_mah: BatteryMah = 7000,
+) -> Machine {
   Machine {
     hose_ml: F64(hose * rig.hose_ml_per_meter),
     leaf_chance: F64(leaves * rig.pulse_microliters) / 1e8,
     rng: random.new(seed),
+    battery_mah,
   }
 }
+
+pub fn Machine.set_clock(edit self, minute: Size) { @seconds = F64(minute) * 60.0 }
 
 pub fn Machine.set_lift(edit self, meters: F64) { @lift_meters = meters }
 
@@ -45,7 +65,14 @@ pub fn Machine.is_busy_at(self, minute: Size) -> Bool { @seconds > F64(minute) *
 pub fn Machine.sleep_until(edit self, minute: Size) {
   require not @is_busy_at(minute)
 
-  @seconds = F64(minute) * 60.0
+  if @is_on { @spend(sleep_milliamps, F64(minute) * 60.0 - @seconds) }
+  @set_clock(minute)
+}
+
+fn Machine.spend(edit self, milliamps: F64, seconds: F64) {
+  @seconds += seconds
+  @used_mah += milliamps * seconds / 3600.0
+  if @used_mah > F64(@battery_mah) { panic("the battery died before the sampler powered down") }
 }
 
 pub fn Machine.is_drained(self) -> Bool { @pump == :off and @water_ml == 0.0 }
@@ -68,9 +95,14 @@ fn Machine.move_leaves(edit self) {
   }
 }
 
+fn Machine.load_meters(self) -> F64 {
+  if @pump == :forward { @head_meters() } else { 0.0 }
+}
+
+// The pump slows under load, and as the battery runs down.
 fn Machine.pulse_seconds(self) -> F64 {
-  load = if @pump == :forward { @head_meters() } else { 0.0 }
-  unloaded_pulse_seconds * (1.0 + slowing_per_meter * load)
+  sag = slowing_when_flat * @used_mah / F64(@battery_mah)
+  unloaded_pulse_seconds * (1.0 + slowing_per_meter * @load_meters()) * (1.0 + sag)
 }
 
 // Moves the water by one pulse of the pump, and pours whatever passes the end of the spout.
@@ -96,7 +128,7 @@ pub Machine is Rig {
     seconds = @pulse_seconds()
     @move_leaves()
     if not @is_starved() { @move_water(seconds) }
-    @seconds += seconds
+    @spend(pump_milliamps + pump_milliamps_per_meter * @load_meters(), seconds)
 
     micros = (seconds * 1e6).round().to_int() else panic("a pulse takes a finite time")
     Pulse { micros, stayed_wet: was_wet and @has_water_at_sensor() }
@@ -108,7 +140,7 @@ pub Machine is Rig {
       panic("the arm moved while water was being delivered")
     }
 
-    @seconds += arm_seconds_per_slot * F64((slot - @arm).abs())
+    @spend(arm_milliamps, arm_seconds_per_slot * F64((slot - @arm).abs()))
     @arm = slot
   }
 
@@ -119,4 +151,10 @@ pub Machine is Rig {
   fn read_flow_meter(self) -> rig.Liters {
     @creek_liters.round().to_int() else panic("a record's length and flows are limited")
   }
+
+  fn read_battery(self) -> Size {
+    ((F64(@battery_mah) - @used_mah) * 3600.0).floor().to_int() else panic("the charge is finite")
+  }
+
+  fn power_down(edit self) { @is_on = false }
 }

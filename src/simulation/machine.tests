@@ -71,3 +71,23 @@ test "a leaf stops the water until the pump has reversed for long enough" {
   _ = machine.run(:reverse, 1)
   expect machine.run(:forward, 720) == 710
 }
+
+test "no job takes more charge than the firmware allows for it" {
+  var machine = Machine(hose: 30, battery_mah: 100)
+  machine.set_lift(30.0)
+  with Rig = edit machine {
+    full = Rig.read_battery()
+    Rig.move_arm(23)
+    expect full - Rig.read_battery() <= rig.max_arm_charge
+
+    // By the end, the pump is at its slowest and its most heavily loaded.
+    Rig.set_pump(:forward)
+    while Rig.read_battery() > 100 {
+      charge = Rig.read_battery()
+      _ = Rig.next_pulse()
+      expect charge - Rig.read_battery() <= rig.max_pulse_charge
+    }
+  }
+
+  expect sleep_milliamps * 60.0 <= F64(rig.max_sleep_charge)
+}

@@ -2,13 +2,13 @@
 // reading.
 import /src/firmware/rig { Rig }
 import /src/firmware/sampler { Sample, Sampler, Settings }
-import ./machine { Leaves, Machine }
+import ./machine { BatteryMah, Leaves, Machine }
 import ./record { Minute, Problem, Reading }
 
 // How far the sampler is above the creek when nothing flows, in meters.
 pub type Height = F64 where 0.0 <= it <= 30.0
 
-pub data Site { height: Height, leaves: Leaves, seed: Int }
+pub data Site { height: Height, leaves: Leaves, seed: Int, battery_mah: BatteryMah }
 
 pub type Station {
   height: Height,
@@ -21,7 +21,7 @@ pub fn Station.new(settings: Settings, site: Site) -> Station {
   Station {
     height: site.height,
     sampler: Sampler(settings),
-    machine: Machine(settings.hose, site.leaves, site.seed),
+    machine: Machine(settings.hose, site.leaves, site.seed, site.battery_mah),
   }
 }
 
@@ -38,7 +38,7 @@ fn flow_at(minute: Int, from: Reading, to: Reading) -> F64 {
 pub fn Station.play<E>(edit self, to: Reading, on_sample: fn(Sample) fails E) {
   from = @latest else {
     @latest = to
-    @machine.sleep_until(to.minute)
+    @machine.set_clock(to.minute)
     return
   }
 

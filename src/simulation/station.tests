@@ -1,7 +1,7 @@
 import /src/firmware/rig { HoseMeters }
 
 const usual = Settings { hose: 8, capacity_ml: 1000, dose_ml: 200, interval_m3: 600 }
-const clean_site = Site { height: 5.0, leaves: 0, seed: 1 }
+const clean_site = Site { height: 5.0, leaves: 0, seed: 1, battery_mah: 7000 }
 
 fn Station.play_all(edit self, readings: [(Minute, F64)]) -> List<Sample> {
   var samples = List<Sample>()
@@ -39,21 +39,24 @@ test "time can't stand still or run backward" {
 }
 
 type SmallDose = Int where 50 <= it <= 300
+type Spent = Int where 0 <= it < 7000
 type Percent = Int where 0 <= it <= 100
 
-// The machine also panics if the arm moves at the wrong time.
+// The machine also panics if the arm moves at the wrong time, or the battery dies.
 test "in any storm, the record matches the bottles and none overflows" (
   hose: HoseMeters,
   dose_ml: SmallDose,
   height_share: Percent,
   leaves: Leaves,
   seed: Int,
+  spent_mah: Spent,
   storm: [(Percent, Percent); 4],
 ) {
+  battery_mah = 7000 - spent_mah
   height = F64(min(hose, 12) * height_share) / 100.0
   var station = Station(
     Settings { hose, capacity_ml: 500, dose_ml, interval_m3: 3000 },
-    Site { height, leaves, seed },
+    Site { height, leaves, seed, battery_mah },
   )
   var readings: List<(Minute, F64)> = [(0, 0.0)], minute = 0
   for (gap, flow) in storm {
@@ -78,4 +81,16 @@ test "in any storm, the record matches the bottles and none overflows" (
   }
 
   expect accounted_m3 * 1000 == station.sampler.pacer.counted
+}
+
+test "a day of waiting takes under 5 mAh, however late the record starts" {
+  var station = Station(usual, clean_site)
+  _ = station.play_all([(5_000_000, 0.0), (5_001_440, 0.0)])
+  expect 4.7 < station.machine.used_mah < 4.9
+}
+
+test "a sampler that waits for months powers down before its battery is flat" {
+  var station = Station(usual, Site { ..clean_site, battery_mah: 250 })
+  expect station.play_all([(0, 0.0), (100_000, 0.0), (100_100, 9.0)]).is_empty()
+  expect station.sampler.status is :battery_low(_)
 }
