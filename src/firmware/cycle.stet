@@ -104,6 +104,11 @@ fn rinse(recipe: Recipe) -> Bool {
 }
 
 fn fill(recipe: Recipe) -> Dose? {
+  // Once `pour` has stopped watching the sensor, no more is pumped forward.
+  claim before Rig.next_pulse() {
+    if pour returned _ { last Rig.set_pump(mode) returned _ and mode == :reverse }
+  }
+
   var dose: Dose? = none
   Rig.set_pump(:forward)
   if await_water(recipe.hose) is some(arrival)
@@ -118,6 +123,11 @@ fn fill(recipe: Recipe) -> Dose? {
 
 // Counts and times the running pump's pulses until the sensor is wet.
 fn await_water(hose: HoseMeters) -> Arrival? {
+  // It ends at the first wet pulse, so it can't pour unwatched.
+  claim before Rig.next_pulse() {
+    every Rig.next_pulse() returned pulse { not pulse.stayed_wet }
+  }
+
   claim Rig.next_pulse.calls.size <= gauge.latest_arrival(hose) + 1
 
   var micros = 0

@@ -41,3 +41,13 @@ test "a pump that slows down during a dose pours less with each pulse" {
 
   expect slowed_pump.poured_ml() + 25 < steady_pump.poured_ml()
 }
+
+test "every arrival that's in time can be measured, at any speed of the pump" {
+  for hose in 1..=30 {
+    for pulses in hose_pulses(hose)..=latest_arrival(hose) {
+      for micros in [10_000, rig.max_pulse_micros] {
+        expect Gauge.calibrate(hose, steady(pulses, micros))?.poured_ml() == 0
+      }
+    }
+  }
+}

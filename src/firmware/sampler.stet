@@ -40,6 +40,9 @@ pub fn Sampler.new(settings: Settings) -> Sampler {
 // Takes a sample if one is due. If several are, it takes just one, since water that's drawn after a
 // peak would say nothing about the peak.
 pub fn Sampler.wake(edit self) -> Sample? {
+  claim never allocates
+  claim terminates
+
   // **The arm never moves while water is being delivered,** and the pump is never left running.
   claim before Rig.move_arm(_) {
     cycle.is_pump_stopped() and Rig.set_pump(mode: :forward) never called
@@ -65,6 +68,7 @@ pub fn Sampler.wake(edit self) -> Sample? {
 
   // **Every dose is recorded once,** as it went and against that bottle, and nothing else is.
   claim take_sample.calls.size <= 1
+  claim take_sample called or Rig.set_pump never called
   claim every slot in 0..bottle_count {
     @rack.bottles[slot].good
       == (old @rack.bottles[slot].good) + if was_dosed(slot, true) { 1 } else { 0 }
