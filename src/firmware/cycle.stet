@@ -33,7 +33,11 @@ fn Recipe.max_pulses(self) -> Size {
 }
 
 // The most that one sample can take from the battery.
-pub fn Recipe.max_charge(self) -> Size { @max_pulses() * rig.max_pulse_charge + rig.max_arm_charge }
+pub fn Recipe.max_charge(self) -> Size {
+  claim result >= @max_pulses() * rig.max_pulse_charge + rig.max_arm_charge
+
+  @max_pulses() * rig.max_pulse_charge + rig.max_arm_charge
+}
 
 // Returns none if no dose could be started, and then nothing was poured.
 pub fn take_sample(recipe: Recipe, slot: Slot) -> Dose? {
