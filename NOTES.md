@@ -4,10 +4,10 @@
 - **When are bottles "short"?** We double the interval each time the bottles that are left have
   halved: with 12, 6, 3 and 1 left. That covers 68 bottles' worth of flow with 24. A larger storm
   still runs the rack out.
-- **Is an interrupted dose taken again?** We say no. Part of it is already in the bottle, so a second
-  one would give that moment too much weight, and cost room and battery.
-- **May a bottle be filled to the brim?** We say no. Doses are estimates, so a tenth of each bottle is
-  kept free.
+- **Is an interrupted dose taken again?** We say no. Part of it is already in the bottle, so a
+  second one would give that moment too much weight, and cost room and battery.
+- **May a bottle be filled to the brim?** We say no. Doses are estimates, so a tenth of each bottle
+  is kept free.
 
 ## Rules that must always hold
 1. The arm never moves while water is being delivered.
@@ -18,3 +18,21 @@
 6. The interval doubles as bottles run short, and never changes within a bottle.
 7. The pump is never left running, the battery never dies in the middle of a sample, and a long
    record takes no more memory than a short one.
+
+## Other rules
+- The first sample is taken after one whole interval, and not at the start of the record.
+- If several samples fall due before the sampler can take one, it takes one and counts the rest as
+  missed. A missed sample takes no room, and isn't made up later.
+- A dose stops at the first sign of air. One that isn't complete after four pulses of the pump for
+  each milliliter is also called interrupted.
+- Water that comes too late to measure, as it does above about 8 m of lift, isn't poured. The sample
+  is missed.
+- The sampler powers down for good when its bottles are full, or when the battery might not last
+  through the worst possible sample, which is about 210 mAh with the default settings.
+- The creek rises by half the square root of its flow, in meters, and holds its level during a
+  sample. It always covers the strainer, and a flood that reaches the sampler only brings the lift
+  to 0.
+- The same record, options and seed always give the same output.
+- A record may span a century, with flows up to 100,000 m³/s, which keeps the flow meter in range. A
+  line may have 65,536 bytes, which keeps memory fixed.
+- After a mistake in the record no table is printed, though `--verbose` may have printed samples.
