@@ -60,6 +60,83 @@ test "an interrupted dose is never printed as good" {
     == "1:01 bottle 3: interrupted, 56 mL in 8.0 turns at a lift of 4.7 m\n"
 }
 
+test "an interrupted dose isn't listed as good, and covers no flow" with scenarios {
+  with_tool(() => {
+    options = "-v --interval 300 --dose 300 --hose 2 --height 1 --leaves 200 --seed 2"
+    lines = run_command(options, input: "0,1\n25,1").stdout.lines().map(line => words(line))
+    expect lines[..5] == [
+      "0:05 bottle 1: good, 300 mL in 26.6 turns at a lift of 0.5 m",
+      "0:10 bottle 1: interrupted, 44 mL in 4.6 turns at a lift of 0.5 m",
+      "0:15 bottle 1: good, 300 mL in 26.6 turns at a lift of 0.5 m",
+      "0:20 bottle 2: good, 300 mL in 26.6 turns at a lift of 0.5 m",
+      "0:25 bottle 2: missed, no water drawn",
+    ]
+    expect lines[6] == "1 0:05 0:15 300 2 1 0 644 643"
+    expect lines[7] == "2 0:20 0:20 300 1 0 1 300 300"
+    expect lines[32] == "Flow: 1500 m3 in all, 900 m3 of it covered by good doses."
+  })
+}
+
+const stretches = List.filled(12, 1) + List.filled(6, 2) + [4, 4, 4, 8, 8, 16]
+
+fn time_of(sample: sampler.Sample?) -> Text {
+  minute = sample?.minute else return "-"
+  "{minute / 60}:{minute % 60 / 10}{minute % 10}"
+}
+
+// A bottle's row, worked out from the samples that were taken and not from the rack.
+fn model_row(slot: Int, samples: [sampler.Sample], interval: Int, poured_ml: F64) -> Text {
+  own = samples.filter(sample => sample.slot == slot)
+  dosed = own.filter(sample => sample.dose is not none)
+  doses = own.filter_map(sample => sample.dose)
+  times = "{time_of(dosed.first())} {time_of(dosed.last())}"
+  counts = "{doses.count(dose => dose.is_good)} {doses.count(dose => not dose.is_good)}"
+  missed = own.size - dosed.size + own.sum(sample => sample.skipped)
+  contents = "{doses.sum(dose => dose.estimated_ml)} {poured_ml.to_fixed(0)}"
+  "{slot + 1} {times} {interval * stretches[slot]} {counts} {missed} {contents}"
+}
+
+type ShortHose = Int where 1 <= it <= 3
+type SmallDose = Int where 50 <= it <= 150
+type SpareMl = Int where 0 <= it <= 200
+type ShortInterval = Int where 20 <= it <= 200
+
+test "the report lists just the samples that were taken" (
+  hose: ShortHose,
+  dose: SmallDose,
+  spare_ml: SpareMl,
+  interval: ShortInterval,
+  leaves: Leaves,
+  seed: Int,
+) with scenarios {
+  bottle = 2 * dose + spare_ml
+  var model = Station(
+    Settings { hose, capacity_ml: bottle, dose_ml: dose, interval_m3: interval },
+    Site { height: F64(hose), leaves, seed, battery_mah: 5000 },
+  )
+  var samples = List<sampler.Sample>()
+  for minute in [0, 90] {
+    model.play(record.Reading { minute, flow: 1.0 }, sample => samples.push(sample))
+  }
+
+  covered_m3 = samples
+    .filter(sample => sample.dose?.is_good == true)
+    .sum(sample => interval * stretches[sample.slot])
+
+  with_tool(() => {
+    settings = "--hose {hose} --bottle {bottle} --dose {dose} --interval {interval}"
+    site = "--height {hose} --leaves {leaves} --seed {seed} --battery 5000"
+    lines = run_command("{settings} {site}", input: "0,1\n90,1").stdout.lines()
+    for slot in 0..24 {
+      expect words(lines[slot + 1])
+        == model_row(slot, samples, interval, model.machine.poured_ml[slot])
+    }
+
+    expect lines[27] == "Flow: 5400 m3 in all, {covered_m3} m3 of it covered by good doses."
+    expect lines[28] == "Battery: {model.machine.used_mah.to_fixed(0)} of 5000 mAh used."
+  })
+}
+
 test "a bad record is refused, with its line" with scenarios {
   with_tool(() => {
     expect run_command("", input: "# rain\n0,1\n\n5,wet\n")
