@@ -16,6 +16,11 @@ import ./simulation/station { Height, Site, Station }
 // Nothing can get around the claims on `wake` by driving the hardware itself.
 claim never uses Rig except [sampler.Sampler.wake]
 
+// **The sampler works with the user's own bottle, dose, hose and interval,** at every wake.
+claim before sampler.Sampler.wake(woken) {
+  any cli.read<Options>(_, _, _, _, _) returned options { is_set_up_for(woken, options) }
+}
+
 // Without a limit, one endless line could take any amount of memory.
 const max_line_bytes = 65_536
 
@@ -52,6 +57,13 @@ type Failure =
   | no_readings
   | unreadable(io.Error)
   | output_lost(io.Error)
+
+spec fn is_set_up_for(firmware: sampler.Sampler, options: Options) -> Bool {
+  firmware.rack.capacity_ml == options.bottle
+    and firmware.rack.dose_ml == options.dose
+    and firmware.hose == options.hose
+    and firmware.pacer.first_interval_m3 == options.interval
+}
 
 fn set_up(options: Options) -> Station {
   Station(

@@ -39,6 +39,16 @@ test "it says when the bottles ran out, and how much flow they cover" with scena
   })
 }
 
+test "a bottle of any size is filled no further than nine tenths" with scenarios {
+  (bottle, dose, doses) = each((100, 50, 1), (250, 75, 3), (999, 300, 2), (2000, 300, 6))
+  with_tool(() => {
+    options = "--bottle {bottle} --dose {dose} --interval 120 --hose 2 --height 1 --leaves 0"
+    row = run_command("steady.csv {options}").stdout.lines()[1].words().list()
+    expect row[4] == "{doses}" and row[7] == "{doses * dose}"
+    expect row[8].to_int() is some(actual_ml) and actual_ml < bottle
+  })
+}
+
 test "--verbose prints each sample, however it went" with scenarios {
   with_tool(() => {
     expect run_command("steady.csv -v --leaves 0").stdout.lines()[0]

@@ -25,7 +25,7 @@ claim every slot in 1..bottle_count {
 }
 
 pub type Pacer {
-  first_interval_m3: IntervalM3,
+  pub readonly first_interval_m3: IntervalM3,
   pub readonly counted: Liters = 0,  // the flow meter's reading when the latest sample fell due
 }
 

@@ -23,7 +23,7 @@ pub data Sample {
 }
 
 pub type Sampler {
-  hose: HoseMeters,
+  pub readonly hose: HoseMeters,
   pub readonly rack: Rack,
   pub readonly pacer: Pacer,
   pub readonly status: Status = :sampling,
