@@ -123,6 +123,13 @@ pub Machine is Rig {
   }
 
   fn next_pulse(edit self) -> Pulse {
+    // **A pulse is wet just if no air came during it:** water was at the sensor from its start to
+    // its end, and the pump wasn't pulling against a leaf.
+    claim result.stayed_wet
+      == (old @water_ml >= @hose_ml
+        and @water_ml >= @hose_ml
+        and (@pump == :reverse or (old @leaf_grip == 0 and @leaf_grip == 0)))
+
     if @pump == :off { panic("a stopped pump gives no pulse") }
     was_wet = @has_water_at_sensor()
     seconds = @pulse_seconds()

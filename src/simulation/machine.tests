@@ -72,6 +72,20 @@ test "a leaf stops the water until the pump has reversed for long enough" {
   expect machine.run(:forward, 720) == 710
 }
 
+test "the pulse in which a leaf is caught is dry, and pours nothing" {
+  var machine = machine_with_lift(0.0)
+  expect machine.run(:forward, 800) == 710
+  machine.leaf_chance = 1.0
+  expect machine.run(:forward, 1) == 1 and machine.poured_ml[0] == 80.0
+}
+
+test "the pulse that draws the water back from the sensor is dry" {
+  var machine = machine_with_lift(0.0)
+  _ = machine.run(:forward, 800)
+  expect machine.run(:reverse, 10) == 0
+  expect machine.run(:reverse, 1) == 1
+}
+
 test "no job takes more charge than the firmware allows for it" {
   var machine = Machine(hose: 30, battery_mah: 100)
   machine.set_lift(30.0)
