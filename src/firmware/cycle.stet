@@ -44,8 +44,13 @@ pub fn take_sample(recipe: Recipe, slot: Slot) -> Dose? {
   // **The arm never moves while water is being delivered.** The spout has been blown clear, and the
   // pump has been stopped and has not yet run forward.
   claim before Rig.move_arm(_) {
-    purge returned _ and is_pump_stopped() and Rig.set_pump(mode: :forward) never called
+    was_purged(rig.spout_ml) and is_pump_stopped() and Rig.set_pump(mode: :forward) never called
   }
+
+  // **No water is left in the hose or the spout,** to drip when the arm next moves or to spoil the
+  // timing of the next draw.
+  claim is_emptied(recipe.hose)
+  claim before await_water(_) { is_emptied(recipe.hose) }
 
   // Water is only drawn while the arm is over the bottle that was asked for.
   claim before Rig.set_pump(mode) {
@@ -78,8 +83,22 @@ pub fn take_sample(recipe: Recipe, slot: Slot) -> Dose? {
 
 pub spec fn is_pump_stopped() -> Bool { last Rig.set_pump(mode) returned _ and mode == :off }
 
+// One purge was long enough to move that much water.
+pub spec fn was_purged(ml: Int) -> Bool {
+  any purge(pulses) returned _ { pulses * rig.pulse_microliters >= 1000 * ml }
+}
+
+// Each time that water was drawn, all that the hose and the spout can hold was purged afterward.
+pub spec fn is_emptied(hose: HoseMeters) -> Bool {
+  full_ml = hose * rig.hose_ml_per_meter + rig.spout_ml
+  after await_water returned _ { was_purged(full_ml) }
+    and after pour returned _ { was_purged(full_ml) }
+}
+
 fn purge(pulses: Size) {
   claim Rig.next_pulse.calls.size == pulses
+  claim before Rig.next_pulse() { last Rig.set_pump(mode) returned _ and mode == :reverse }
+  claim Rig.set_pump(mode: :forward) never called
 
   Rig.set_pump(:reverse)
   for _ in 0..pulses { _ = Rig.next_pulse() }

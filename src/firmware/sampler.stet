@@ -45,10 +45,18 @@ pub fn Sampler.wake(edit self) -> Sample? {
 
   // **The arm never moves while water is being delivered,** and the pump is never left running.
   claim before Rig.move_arm(_) {
-    cycle.is_pump_stopped() and Rig.set_pump(mode: :forward) never called
+    cycle.was_purged(rig.spout_ml)
+      and cycle.is_pump_stopped()
+      and Rig.set_pump(mode: :forward) never called
   }
 
   claim Rig.set_pump never called or cycle.is_pump_stopped()
+
+  // The next wake finds the hose and the spout empty.
+  claim cycle.is_emptied(old @hose)
+
+  // Only these turn the pump, so no water is drawn that the claims here don't see.
+  claim never uses Rig.next_pulse except [cycle.purge, cycle.await_water, cycle.pour]
 
   // Water is only drawn while the arm is over a bottle that has room for a whole dose.
   claim before Rig.set_pump(mode) {
