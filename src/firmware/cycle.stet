@@ -174,10 +174,18 @@ fn pour(recipe: Recipe, calibrated: Gauge) -> Dose {
     == (result.estimated_ml == recipe.dose_ml
       and every Rig.next_pulse() returned pulse { pulse.stayed_wet })
   claim result.estimated_ml <= recipe.dose_ml
+
+  // The estimate counts each wet pulse and no other, so an interrupted dose is never given as
+  // whole.
+  claim result.estimated_ml == calibrated.poured_ml_after(Rig.next_pulse.calls)
+  claim result.is_good or result.estimated_ml < recipe.dose_ml
+  claim result.pulses == Rig.next_pulse.calls.size
   claim Rig.next_pulse.calls.size <= recipe.max_pour_pulses()
 
   var measure = copy calibrated, pulses = 0
   while measure.poured_ml() < recipe.dose_ml and pulses < recipe.max_pour_pulses() {
+    invariant measure.has_counted(calibrated, Rig.next_pulse.calls)
+
     pulse = Rig.next_pulse()
     pulses += 1
     if not pulse.stayed_wet { break }

@@ -3,7 +3,7 @@
 // A pulse sweeps a fixed volume, and water slips back at a rate that grows with the lift. The
 // hose's volume is known, so whatever else was swept before water reached the sensor has slipped.
 // That, and the time it took, give the rate of slip for the dose that follows.
-import ./rig { HoseMeters, PulseMicros, pulse_microliters }
+import ./rig { HoseMeters, PulseMicros, Rig, pulse_microliters }
 
 pub type DoseMl = Int where 50 <= it <= 10_000
 
@@ -63,6 +63,23 @@ pub fn Gauge.count_pulse(edit self, micros: PulseMicros) {
 // What has left the spout, to the nearest milliliter.
 pub fn Gauge.poured_ml(self) -> Size {
   max((@past_sensor_microliters + 500) / 1000 - rig.spout_ml, 0)
+}
+
+// What will have left the spout once the wet ones among these pulses are counted too.
+pub spec fn Gauge.poured_ml_after(self, pulses: [CallOf<Rig.next_pulse>]) -> Int {
+  max((@microliters_after(pulses) + 500) / 1000 - rig.spout_ml, 0)
+}
+
+pub spec fn Gauge.has_counted(self, start: Gauge, pulses: [CallOf<Rig.next_pulse>]) -> Bool {
+  @slip == start.slip and @past_sensor_microliters == start.microliters_after(pulses)
+}
+
+spec fn Gauge.microliters_after(self, pulses: [CallOf<Rig.next_pulse>]) -> Int {
+  @past_sensor_microliters + pulses.sum(call => @wet_microliters(call.result))
+}
+
+spec fn Gauge.wet_microliters(self, answer: rig.Pulse?) -> Int {
+  if answer is some(pulse) and pulse.stayed_wet { @net_microliters(pulse.micros) } else { 0 }
 }
 
 pub fn Gauge.lift_mm(self) -> Size { @slip * 1000 / rig.slip_per_meter }

@@ -87,6 +87,17 @@ pub fn Sampler.wake(edit self) -> Sample? {
       == (old @rack.bottles[slot].interrupted) + if was_dosed(slot, false) { 1 } else { 0 }
   }
 
+  claim every slot in 0..bottle_count {
+    @rack.bottles[slot].estimated_ml == (old @rack.bottles[slot].estimated_ml) + dosed_ml(slot)
+  }
+
+  // The caller is told of just the sample that was taken.
+  claim if result is some(sample) {
+    last take_sample(_, used) returned outcome and used == sample.slot and outcome == sample.dose
+  } else {
+    take_sample never called
+  }
+
   if @status is not :sampling { return none }
   minute = Rig.read_minute()
   recipe = Recipe { hose: @hose, dose_ml: @rack.dose_ml }
@@ -117,4 +128,12 @@ spec fn was_dosed(slot: Int, is_good: Bool) -> Bool {
     and used == slot
     and outcome is some(dose)
     and dose.is_good == is_good
+}
+
+spec fn dosed_ml(slot: Int) -> Int {
+  if last take_sample(_, used) returned outcome and used == slot and outcome is some(dose) {
+    dose.estimated_ml
+  } else {
+    0
+  }
 }
