@@ -33,10 +33,15 @@ pub fn Pacer.new(first_interval_m3: IntervalM3) -> Pacer { Pacer { first_interva
 
 pub fn Pacer.interval_m3(self, slot: Slot) -> Size { @first_interval_m3 * stretch(slot) }
 
+// The same interval for claims, so that they don't share a slip in `interval_m3`.
+pub spec fn Pacer.interval_liters(self, slot: Slot) -> Int {
+  1000 * @first_interval_m3 * stretch(slot)
+}
+
 // Returns how many samples have fallen due since the last call. What's left over counts toward the
 // next one, so looking late doesn't make the pace drift.
 pub fn Pacer.take_due(edit self, slot: Slot, metered: Liters) -> Size {
-  spec interval = 1000 * (old @first_interval_m3) * stretch(slot)
+  spec interval = (old self).interval_liters(slot)
   claim @counted == old @counted + result * interval
   claim if metered >= old @counted { 0 <= metered - @counted < interval } else { result == 0 }
 

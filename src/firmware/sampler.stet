@@ -67,11 +67,22 @@ pub fn Sampler.wake(edit self) -> Sample? {
     }
   }
 
-  claim before take_sample(recipe, _) { recipe.dose_ml == old @rack.dose_ml }
-
-  // **No sample is started that the battery might not finish.**
   claim before take_sample(recipe, _) {
-    last Rig.read_battery() returned charge and charge >= recipe.max_charge()
+    recipe.dose_ml == old @rack.dose_ml and recipe.hose == old @hose
+  }
+
+  // **No sample is started that the battery might not finish,** with enough left to wake again.
+  claim before take_sample(recipe, _) {
+    last Rig.read_battery() returned charge and charge >= recipe.max_charge() + rig.max_sleep_charge
+  }
+
+  // It stops only for a low battery or a full rack, and then powers down for good.
+  claim if old @status is :sampling {
+    (@status is :battery_low(_)) == is_battery_low(old @hose, old @rack.dose_ml)
+      and (@status is :bottles_full(_)) == (take_sample called and @rack.full == bottle_count)
+      and (@status is not :sampling) == (Rig.power_down called)
+  } else {
+    @status == old @status and take_sample never called
   }
 
   // **Every dose is recorded once,** as it went and against that bottle, and nothing else is.
@@ -91,9 +102,44 @@ pub fn Sampler.wake(edit self) -> Sample? {
     @rack.bottles[slot].estimated_ml == (old @rack.bottles[slot].estimated_ml) + dosed_ml(slot)
   }
 
+  claim every slot in 0..bottle_count {
+    if result is some(sample) and sample.slot == slot and sample.dose is not none {
+      @rack.bottles[slot].dosed is some(minutes)
+        and minutes.first == ((old @rack.bottles[slot].dosed)?.first else sample.minute)
+        and minutes.last == sample.minute
+    } else {
+      @rack.bottles[slot].dosed == old @rack.bottles[slot].dosed
+    }
+  }
+
+  // **Each of a bottle's own intervals gives it one dose or one missed sample,** and a sampler that
+  // carries on has counted every whole interval that the meter showed.
+  claim every slot in 0..bottle_count {
+    if slot == old @rack.full {
+      @pacer.counted - old @pacer.counted
+        == (samples_due(@rack.bottles[slot]) - samples_due(old @rack.bottles[slot]))
+          * (old @pacer).interval_liters(slot)
+    } else {
+      @rack.bottles[slot] == old @rack.bottles[slot]
+    }
+  }
+
+  claim if @status is :sampling {
+    last Rig.read_flow_meter() returned metered
+      and metered - @pacer.counted < (old @pacer).interval_liters(old @rack.full)
+  }
+
+  // A sample is tried whenever one is counted, and never ahead of the meter.
+  claim (result is not none) == (@pacer.counted > old @pacer.counted)
+  claim result is none
+    or (last Rig.read_flow_meter() returned metered and @pacer.counted <= metered)
+
   // The caller is told of just the sample that was taken.
   claim if result is some(sample) {
-    last take_sample(_, used) returned outcome and used == sample.slot and outcome == sample.dose
+    last Rig.read_minute() returned sample.minute
+      and last take_sample(_, used) returned outcome
+      and used == sample.slot
+      and outcome == sample.dose
   } else {
     take_sample never called
   }
@@ -136,4 +182,11 @@ spec fn dosed_ml(slot: Int) -> Int {
   } else {
     0
   }
+}
+
+spec fn samples_due(bottle: rack.Bottle) -> Int { bottle.good + bottle.interrupted + bottle.missed }
+
+spec fn is_battery_low(hose: HoseMeters, dose_ml: DoseMl) -> Bool {
+  last Rig.read_battery() returned charge
+    and charge < Recipe { hose, dose_ml }.max_charge() + rig.max_sleep_charge
 }
