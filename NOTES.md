@@ -14,7 +14,8 @@
 2. Recorded doses, counting interrupted ones at full size, never exceed a bottle's capacity.
 3. A dose is called good only if the liquid sensor stayed wet throughout it.
 4. Every dose is recorded once, against the bottle that it went into.
-5. A good dose is the size that I asked for, whatever the lift, and no bottle overflows.
+5. A good dose is within 3% plus 2 mL of the size that I asked for, whatever the lift and the
+   battery, and no bottle overflows.
 6. The interval doubles as bottles run short, and never changes within a bottle.
 7. The pump is never left running, the battery never dies in the middle of a sample, and a long
    record takes no more memory than a short one.
@@ -25,8 +26,8 @@
   missed. A missed sample takes no room, and isn't made up later.
 - A dose stops at the first sign of air. One that isn't complete after four pulses of the pump for
   each milliliter is also called interrupted.
-- Water that comes too late to measure, as it does above about 8 m of lift, isn't poured. The sample
-  is missed.
+- Water that comes too late to measure isn't poured, and the sample is missed. That starts between
+  7.7 and 9.1 m of lift: at about 9 m on a fresh battery, and under 8 m on one that's nearly flat.
 - The sampler powers down for good when its bottles are full, or when the battery might not last
   through the worst possible sample, which is about 210 mAh with the default settings.
 - The creek rises by half the square root of its flow, in meters, and holds its level during a

@@ -49,10 +49,24 @@ test "a bottle of any size is filled no further than nine tenths" with scenarios
   })
 }
 
+test "doses near the highest lift are accurate, on a fresh battery or a tired one" with scenarios {
+  (options, input, doses) = each(
+    ("--hose 10 --height 9.1", "0,0\n1,0.04", 1),
+    ("--hose 9 --height 8.02 --battery 2000", "0,0.001\n5000,0.001", 23),
+  )
+  with_tool(() => {
+    lines = run_command("{options} --dose 900 --leaves 0 --interval 1", input).stdout.lines()
+    for line in lines[1..=doses] {
+      row = line.words().list()
+      expect row[4] == "1" and row[8].to_int() is some(actual_ml) and 871 <= actual_ml <= 929
+    }
+  })
+}
+
 test "--verbose prints each sample, however it went" with scenarios {
   with_tool(() => {
     expect run_command("steady.csv -v --leaves 0").stdout.lines()[0]
-      == "0:17 bottle 1: good, 200 mL in 25.4 turns at a lift of 4.5 m"
+      == "0:17 bottle 1: good, 200 mL in 25.3 turns at a lift of 4.5 m"
     expect run_command("steady.csv -v --interval 20 --hose 20 --height 20").stdout.lines()[0]
       == "0:01 bottle 1: missed, no water drawn (2 more missed, too close together)"
   })

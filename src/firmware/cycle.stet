@@ -153,11 +153,13 @@ fn await_water(hose: HoseMeters) -> Arrival? {
 
   claim Rig.next_pulse.calls.size <= gauge.latest_arrival(hose) + 1
 
-  var micros = 0
+  // With no dry pulse, `last_micros` means nothing, but such an arrival is too soon to be measured.
+  var micros = 0, last_micros: rig.PulseMicros = rig.max_pulse_micros
   for pulses in 0..gauge.latest_arrival(hose) + 1 {
     pulse = Rig.next_pulse()
-    if pulse.stayed_wet { return Arrival { pulses, micros } }
+    if pulse.stayed_wet { return Arrival { pulses, micros, last_micros } }
     micros += pulse.micros
+    last_micros = pulse.micros
   }
 
   none

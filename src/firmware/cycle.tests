@@ -31,6 +31,63 @@ test "a dose is within 3% and 2 mL of its size at any lift, and goes in one bott
   }
 }
 
+fn is_close(poured_ml: F64, ml: Int) -> Bool { (poured_ml - F64(ml)).abs() <= 0.03 * F64(ml) + 2.0 }
+
+// The battery has `left_mah` more than a sample needs, after `spent_mah` went on waiting.
+fn machine_with_charge(recipe: Recipe, spent_mah: Int, left_mah: Int) -> Machine {
+  needed_mah = recipe.max_charge().ceil_div(3600)
+  var machine = Machine(recipe.hose, battery_mah: spent_mah + needed_mah + left_mah)
+  machine.sleep_until(spent_mah * 300)
+  machine
+}
+
+// Takes a sample with a copy of the machine, and checks its dose. Returns whether there was one.
+fn pours_accurately(start: Machine, recipe: Recipe, lift_mm: Int) -> Bool {
+  var machine = copy start
+  machine.set_lift(F64(lift_mm) / 1000.0)
+  dose = (with Rig = edit machine { take_sample(recipe, 0) }) else {
+    expect machine.poured_ml[0] == 0.0
+    return false
+  }
+
+  expect dose.is_good and is_close(machine.poured_ml[0], recipe.dose_ml)
+  true
+}
+
+type LiftMm = Int where 0 <= it <= 10_000
+type Charge = Int where 0 <= it <= 400_000
+
+test "every good dose is within 3% and 2 mL, whatever the hose, the lift and the battery" (
+  recipe: Recipe,
+  lift_mm: LiftMm,
+  spent_mah: Charge,
+  left_mah: Charge,
+) {
+  poured = pours_accurately(machine_with_charge(recipe, spent_mah, left_mah), recipe, lift_mm)
+  expect if poured { lift_mm <= 9100 } else { lift_mm > 7700 }
+}
+
+// An error in the slip matters most where the least water gets through, so this closes in on the
+// highest lift that gives a dose, wherever that is.
+test "a dose is still accurate at the highest lift that gives one" {
+  hose = each(8, 9, 10, 12, 18, 24, 30)
+  recipe = Recipe { hose, dose_ml: each(50, 900, 10_000) }
+  (spent_mah, left_mah) = each((0, 900_000), (0, 0), (3500, 3500), (900_000, 0))
+  machine = machine_with_charge(recipe, spent_mah, left_mah)
+
+  var poured_at = 7700, refused_at = 9100
+  expect pours_accurately(machine, recipe, poured_at)
+  expect not pours_accurately(machine, recipe, refused_at)
+  while refused_at - poured_at > 5 {
+    lift_mm = (poured_at + refused_at) / 2
+    if pours_accurately(machine, recipe, lift_mm) {
+      poured_at = lift_mm
+    } else {
+      refused_at = lift_mm
+    }
+  }
+}
+
 test "nothing is poured at a lift that's too high to measure"
     with Rig = machine_with_lift(15, 11.0) {
   expect take_sample(Recipe { hose: 15, dose_ml: 200 }, 0) is none

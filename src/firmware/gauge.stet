@@ -10,8 +10,9 @@ pub type DoseMl = Int where 50 <= it <= 10_000
 // In microliters a second.
 type SlipRate = Int where 0 <= it <= 200_000
 
-// The pulses that an empty hose took before the sensor was wet, and how long they lasted.
-pub data Arrival { pulses: Int, micros: Int }
+// The pulses that an empty hose took before the sensor was wet, and how long they lasted. The last
+// of them was against the full lift.
+pub data Arrival { pulses: Int, micros: Int, last_micros: PulseMicros }
   where 0 <= pulses <= 10_000 and 10_000 * pulses <= micros <= rig.max_pulse_micros * pulses
 
 // The pulses that fill or empty the hose when there's no lift.
@@ -19,8 +20,8 @@ pub fn hose_pulses(hose: HoseMeters) -> Int {
   hose * rig.hose_ml_per_meter * 1000 / pulse_microliters
 }
 
-// Water that takes longer than this has lost nearly two thirds of the pump's flow, to a lift of
-// about 8 m, and a small error in its timing would be a large one in the dose.
+// Water that takes longer than this has lost nearly two thirds of the pump's flow, to a lift of 8
+// or 9 m, and a small error in its timing would be a large one in the dose.
 pub fn latest_arrival(hose: HoseMeters) -> Int { hose_pulses(hose) * 8 / 5 }
 
 pub type Gauge { slip: SlipRate, past_sensor_microliters: Size = 0 }
@@ -33,11 +34,16 @@ pub fn Gauge.calibrate(hose: HoseMeters, arrival: Arrival) -> Gauge? {
   half_pulse = pulse_microliters / 2
   slipped = max((arrival.pulses - hose_pulses(hose)) * pulse_microliters - half_pulse, 0)
   slipped_per_mille = slipped * 1000 / (arrival.pulses * pulse_microliters)
-  slip = slipped * full_lift_per_mille(slipped_per_mille) * 1000 / arrival.micros
+
+  // The pump slows as the water rises, so more of the time is spent near the full lift than the
+  // count of pulses suggests. Timing them halfway between their mean and the last one makes up for
+  // that. Without it, a dose at the highest lift would be 4% too large.
+  weighted_micros = (arrival.micros + arrival.pulses * arrival.last_micros) / 2
+  slip = slipped * full_lift_per_mille(slipped_per_mille) * 1000 / weighted_micros
 
   // That half pulse is past the sensor by now, and so is the wet one that ended the wait.
   var gauge = Gauge { slip }
-  gauge.past_sensor_microliters = gauge.net_microliters(arrival.micros / arrival.pulses) * 3 / 2
+  gauge.past_sensor_microliters = gauge.net_microliters(arrival.last_micros) * 3 / 2
   gauge
 }
 

@@ -1,5 +1,5 @@
 fn steady(pulses: Int, micros_each: Int) -> Arrival {
-  Arrival { pulses, micros: pulses * micros_each }
+  Arrival { pulses, micros: pulses * micros_each, last_micros: micros_each }
 }
 
 test "with no lift, a pulse pours 1 mL once the spout is full" {
@@ -42,11 +42,20 @@ test "a pump that slows down during a dose pours less with each pulse" {
   expect slowed_pump.poured_ml() + 25 < steady_pump.poured_ml()
 }
 
+test "a pump that slowed as the water rose shows less lift than a steady one" {
+  steady_pump = try Gauge.calibrate(10, steady(1100, 17_500))
+  slowed_pump = try Gauge.calibrate(10, Arrival { ..steady(1100, 17_500), last_micros: 18_200 })
+  expect slowed_pump.lift_mm() * 1000 / steady_pump.lift_mm() == 980
+}
+
 test "every arrival that's in time can be measured, at any speed of the pump" {
   for hose in 1..=30 {
     for pulses in hose_pulses(hose)..=latest_arrival(hose) {
       for micros in [10_000, rig.max_pulse_micros] {
-        expect Gauge.calibrate(hose, steady(pulses, micros))?.poured_ml() == 0
+        for last_micros in [10_000, rig.max_pulse_micros] {
+          arrival = Arrival { ..steady(pulses, micros), last_micros }
+          expect Gauge.calibrate(hose, arrival)?.poured_ml() == 0
+        }
       }
     }
   }

@@ -36,6 +36,11 @@ pub type Rack {
     bottle.estimated_ml <= (bottle.good + bottle.interrupted) * @dose_ml
   }
 
+  // That tenth is enough: no bottle would overflow if every dose ran 3% and 2 mL over.
+  claim every bottle in @bottles {
+    (bottle.good + bottle.interrupted) * (103 * @dose_ml + 200) <= 100 * @capacity_ml
+  }
+
   // A bottle is left behind exactly when it has no room for another dose.
   claim every slot in 0..bottle_count {
     (slot >= @full)
