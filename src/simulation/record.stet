@@ -16,6 +16,8 @@ pub table Problem | message: LogLine {
 
 // Returns none for a blank line, a comment or the heading.
 pub fn parse_line(line: [u8]) -> Reading? {
+  claim never allocates
+
   content = line.cut('#').0.trim()
   if content.is_empty() { return none }
   (left, some(right)) = content.cut(',') else fail Problem.no_comma

@@ -55,6 +55,8 @@ pub fn Station.play<E>(edit self, to: Reading, on_sample: fn(Sample) fails E) {
 
 // The creek holds its level for the minute or two that a sample takes.
 fn Station.wake(edit self, minute: Minute, flow: F64) -> Sample? {
+  claim never allocates
+
   if @machine.is_busy_at(minute) { return none }
   @machine.sleep_until(minute)
   @machine.set_lift(lift_meters(@height, flow))
