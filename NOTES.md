@@ -35,5 +35,6 @@
   to 0.
 - The same record, options and seed always give the same output.
 - A record may span a century, with flows up to 100,000 m³/s, which keeps the flow meter in range. A
-  line may have 65,536 bytes, which keeps memory fixed.
+  line may have 65,536 bytes with its ending, which keeps memory fixed. A longer one makes the
+  record unreadable.
 - After a mistake in the record no table is printed, though `--verbose` may have printed samples.

@@ -1,5 +1,5 @@
 // These tests run the real main on a simulated computer.
-import server/scenarios { CommandResult, run_command }
+import server/scenarios { CommandResult, run_command, start_command }
 import ./firmware/cycle
 
 // 60 m³ a minute for half an hour.
@@ -169,6 +169,35 @@ test "a bad record is refused, with its line" with scenarios {
       == refusal(1, "line 2: the minute has to be later than the one before")
     expect run_command("", input: "minute,flow\n") == refusal(1, "the record has no readings")
     expect run_command("x") == refusal(2, "\"x\": no such file or folder")
+  })
+}
+
+test "after a mistake, the samples so far are printed but the table isn't" with scenarios {
+  with_tool(() => {
+    result = run_command("-v --leaves 0", input: "0,1\n20,1\n20,2\n")
+    expect result.exit_code == 1 and result.stdout.lines().size == 1
+    expect result.stdout.starts_with("0:17 bottle 1: good")
+  })
+}
+
+test "a line may have 65,536 bytes with its ending, and no more" with scenarios {
+  with_tool(() => {
+    comment = "#".repeat(65_535)
+    expect run_command("", input: "0,1\n{comment}\n").exit_code == 0
+    expect run_command("", input: "0,1\n{comment}#\n")
+      == refusal(2, "\"standard input\": line 2 is too long")
+  })
+}
+
+test "output that's lost is reported" with scenarios {
+  options = each("", "-v")
+  with_tool(() => {
+    process = start_command(options, has_piped_output: true)
+    process.close_output()
+    process.type_text(steady)
+    process.close_input()
+    expect process.wait_for_exit(1s) == 3
+    expect process.stderr().starts_with("sampler: the output is incomplete")
   })
 }
 

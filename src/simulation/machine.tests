@@ -60,6 +60,17 @@ test "the arm can't move while the pump runs or the spout holds water" {
   expect tasks.isolated(() => move_arm_after(715, is_stopped: true)) fails tasks.StopReport { .. }
 }
 
+fn sleep_on_one_mah(minutes: Size) {
+  var machine = Machine(hose: 10, battery_mah: 1)
+  machine.sleep_until(minutes)
+}
+
+test "a battery that dies stops the program" {
+  sleep_on_one_mah(minutes: 299)
+  sim.allow_panics(1)
+  expect tasks.isolated(() => sleep_on_one_mah(minutes: 301)) fails tasks.StopReport { .. }
+}
+
 test "a leaf stops the water until the pump has reversed for long enough" {
   var machine = machine_with_lift(0.0)
   _ = machine.run(:forward, 800)
