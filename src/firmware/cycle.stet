@@ -177,6 +177,15 @@ fn pour(recipe: Recipe, calibrated: Gauge) -> Dose {
       and every Rig.next_pulse() returned pulse { pulse.stayed_wet })
   claim result.estimated_ml <= recipe.dose_ml
 
+  // It stops at the first sign of air, and is only cut short by that or by its limit of pulses.
+  claim before Rig.next_pulse() {
+    every Rig.next_pulse() returned pulse { pulse.stayed_wet }
+  }
+
+  claim result.is_good
+    or result.pulses == recipe.max_pour_pulses()
+    or any Rig.next_pulse() returned pulse { not pulse.stayed_wet }
+
   // The estimate counts each wet pulse and no other, so an interrupted dose is never given as
   // whole.
   claim result.estimated_ml == calibrated.poured_ml_after(Rig.next_pulse.calls)
