@@ -222,3 +222,22 @@ test "it says when the battery stopped it" with scenarios {
     expect lines[28] == "Battery: 0 of 100 mAh used."
   })
 }
+
+// Ten samples fall due each minute, and through this hose one takes between two and three minutes.
+const crowded = "--hose 30 --interval 60 --leaves 0"
+
+test "samples that fall due during the record's last sample are listed as missed" with scenarios {
+  with_tool(() => {
+    lines = run_command(crowded, input: "0,10\n3,10").stdout.lines()
+    expect words(lines[1]) == "1 0:01 0:01 60 1 0 29 200 199"
+    expect lines[27] == "Flow: 1800 m3 in all, 60 m3 of it covered by good doses."
+  })
+}
+
+test "samples that fall due before the battery stops it are listed as missed" with scenarios {
+  with_tool(() => {
+    lines = run_command("{crowded} --battery 800", input: "0,10\n60,10").stdout.lines()
+    expect lines[26] == "The battery was too low for another sample at 0:07."
+    expect words(lines[1]) == "1 0:01 0:04 60 2 0 68 400 399"
+  })
+}
