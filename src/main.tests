@@ -241,3 +241,44 @@ test "samples that fall due before the battery stops it are listed as missed" wi
     expect words(lines[1]) == "1 0:01 0:04 60 2 0 68 400 399"
   })
 }
+
+fn number(word: Str) -> Int { word.to_int() else panic("the report has a number here") }
+
+// The minute at the end of a sentence such as "The bottles ran out at 5:40."
+fn stopped_at(ending: Str) -> Int? {
+  (hours, some(minutes)) = (try ending.words().last()).trim_suffix(".").cut(':') else return none
+  60 * number(hours) + number(minutes)
+}
+
+type SteadyFlow = Int where 1 <= it <= 20
+type RecordMinutes = Int where 1 <= it <= 90
+type SmallBattery = Int where 1 <= it <= 3000
+
+// This goes by the record and the printed table alone, so it shares no count with the sampler.
+test "however a run ends, the table accounts for every whole interval of flow until then" (
+  hose: HoseMeters,
+  dose: SmallDose,
+  interval: ShortInterval,
+  leaves: Leaves,
+  battery: SmallBattery,
+  flow: SteadyFlow,
+  minutes: RecordMinutes,
+) with scenarios {
+  with_tool(() => {
+    settings = "--hose {hose} --bottle {2 * dose} --dose {dose} --interval {interval}"
+    site = "--height 1 --leaves {leaves} --battery {battery}"
+    lines = run_command("{settings} {site}", input: "0,{flow}\n{minutes},{flow}").stdout.lines()
+
+    // A bottle has room for one dose, so the first with none is the open one, or else the last is.
+    var listed_m3 = 0, open_interval_m3 = 0
+    for line in reverse lines[1..=24] {
+      row = line.words().list()
+      (every_m3, doses, missed) = (number(row[3]), number(row[4]) + number(row[5]), number(row[6]))
+      listed_m3 += (doses + missed) * every_m3
+      if doses == 0 or open_interval_m3 == 0 { open_interval_m3 = every_m3 }
+    }
+
+    passed_m3 = 60 * flow * (stopped_at(lines[26]) else minutes)
+    expect 0 <= passed_m3 - listed_m3 < open_interval_m3
+  })
+}

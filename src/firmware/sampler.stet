@@ -112,8 +112,8 @@ pub fn Sampler.wake(edit self) -> Sample? {
     }
   }
 
-  // **Each of a bottle's own intervals gives it one dose or one missed sample,** and a sampler that
-  // carries on has counted every whole interval that the meter showed.
+  // **Each of a bottle's own intervals gives it one dose or one missed sample,** and every whole
+  // interval that the meter showed is counted, even by the wake that stops the sampler.
   claim every slot in 0..bottle_count {
     if slot == old @rack.full {
       @pacer.counted - old @pacer.counted
@@ -124,7 +124,7 @@ pub fn Sampler.wake(edit self) -> Sample? {
     }
   }
 
-  claim if @status is :sampling {
+  claim if old @status is :sampling {
     last Rig.read_flow_meter() returned metered
       and metered - @pacer.counted < (old @pacer).interval_liters(old @rack.full)
   }
