@@ -13,7 +13,8 @@
 1. The arm never moves while water is being delivered.
 2. Recorded doses, counting interrupted ones at full size, never exceed a bottle's capacity.
 3. A dose is called good only if the liquid sensor stayed wet throughout it.
-4. Every dose is recorded once, against the bottle that it went into.
+4. Every dose is recorded once, against the bottle that it went into, and every other sample that
+   falls due before the sampler stops is recorded as missed.
 5. A good dose is within 3% plus 2 mL of the size that I asked for, whatever the lift and the
    battery, and no bottle overflows.
 6. The interval doubles as bottles run short, and never changes within a bottle.
@@ -24,6 +25,9 @@
 - The first sample is taken after one whole interval, and not at the start of the record.
 - If several samples fall due before the sampler can take one, it takes one and counts the rest as
   missed. A missed sample takes no room, and isn't made up later.
+- Samples that are still due when the record ends, or when the battery stops the sampler, are missed
+  too. They're in the table, but `--verbose` has no line for them. Any that would have fallen due
+  after the sampler stopped aren't counted.
 - A dose stops at the first sign of air. One that isn't complete after four pulses of the pump for
   each milliliter is also called interrupted.
 - Water that comes too late to measure isn't poured, and the sample is missed. That starts between

@@ -14,7 +14,7 @@ import ./simulation/record
 import ./simulation/station { Height, Site, Station }
 
 // Nothing can get around the claims on `wake` by driving the hardware itself.
-claim never uses Rig except [sampler.Sampler.wake]
+claim never uses Rig except [sampler.Sampler.wake, Rig.read_flow_meter]
 
 // **The sampler works with the user's own bottle, dose, hose and interval,** at every wake.
 claim before sampler.Sampler.wake(woken) {
@@ -101,6 +101,7 @@ fn run(options: Options) {
   }
 
   if site.latest is none { fail Failure.no_readings }
+  site.finish()
   print(report.summary(site))
 }
 

@@ -108,16 +108,24 @@ fn time_of(sample: sampler.Sample?) -> Text {
   "{minute / 60}:{minute % 60 / 10}{minute % 10}"
 }
 
-// A bottle's row, worked out from the samples that were taken and not from the rack.
-fn model_row(slot: Int, samples: [sampler.Sample], interval: Int, poured_ml: F64) -> Text {
+// A bottle's row, worked out from the samples that were taken and not from the rack. `untried_m3`
+// is the flow that came after them, if this bottle was left open.
+fn model_row(
+  slot: Int,
+  samples: [sampler.Sample],
+  untried_m3: Int,
+  interval: Int,
+  poured_ml: F64,
+) -> Text {
+  every_m3 = interval * stretches[slot]
   own = samples.filter(sample => sample.slot == slot)
   dosed = own.filter(sample => sample.dose is not none)
   doses = own.filter_map(sample => sample.dose)
   times = "{time_of(dosed.first())} {time_of(dosed.last())}"
   counts = "{doses.count(dose => dose.is_good)} {doses.count(dose => not dose.is_good)}"
-  missed = own.size - dosed.size + own.sum(sample => sample.skipped)
+  missed = own.size - dosed.size + own.sum(sample => sample.skipped) + untried_m3 / every_m3
   contents = "{doses.sum(dose => dose.estimated_ml)} {poured_ml.to_fixed(0)}"
-  "{slot + 1} {times} {interval * stretches[slot]} {counts} {missed} {contents}"
+  "{slot + 1} {times} {every_m3} {counts} {missed} {contents}"
 }
 
 type ShortHose = Int where 1 <= it <= 3
@@ -125,7 +133,7 @@ type SmallDose = Int where 50 <= it <= 150
 type SpareMl = Int where 0 <= it <= 200
 type ShortInterval = Int where 20 <= it <= 200
 
-test "the report lists just the samples that were taken" (
+test "the report lists just the samples that fell due" (
   hose: ShortHose,
   dose: SmallDose,
   spare_ml: SpareMl,
@@ -146,14 +154,17 @@ test "the report lists just the samples that were taken" (
   covered_m3 = samples
     .filter(sample => sample.dose?.is_good == true)
     .sum(sample => interval * stretches[sample.slot])
+  tried_m3 = samples.sum(sample => (1 + sample.skipped) * interval * stretches[sample.slot])
+  last_minute = if model.sampler.status is :battery_low(minute) { minute } else { 90 }
 
   with_tool(() => {
     settings = "--hose {hose} --bottle {bottle} --dose {dose} --interval {interval}"
     site = "--height {hose} --leaves {leaves} --seed {seed} --battery 5000"
     lines = run_command("{settings} {site}", input: "0,1\n90,1").stdout.lines()
     for slot in 0..24 {
+      untried_m3 = if slot == model.sampler.rack.full { 60 * last_minute - tried_m3 } else { 0 }
       expect words(lines[slot + 1])
-        == model_row(slot, samples, interval, model.machine.poured_ml[slot])
+        == model_row(slot, samples, untried_m3, interval, model.machine.poured_ml[slot])
     }
 
     expect lines[27] == "Flow: 5400 m3 in all, {covered_m3} m3 of it covered by good doses."
@@ -260,10 +271,12 @@ test "however a run ends, the table accounts for every whole interval of flow un
   dose: SmallDose,
   interval: ShortInterval,
   leaves: Leaves,
-  battery: SmallBattery,
+  small_battery: SmallBattery,
   flow: SteadyFlow,
   minutes: RecordMinutes,
 ) with scenarios {
+  // A small battery usually stops the sampler, so each run is also tried with one that lasts.
+  battery = each(small_battery, 100_000)
   with_tool(() => {
     settings = "--hose {hose} --bottle {2 * dose} --dose {dose} --interval {interval}"
     site = "--height 1 --leaves {leaves} --battery {battery}"

@@ -129,9 +129,11 @@ pub fn Sampler.wake(edit self) -> Sample? {
       and metered - @pacer.counted < (old @pacer).interval_liters(old @rack.full)
   }
 
-  // A sample is tried whenever one is counted, and never ahead of the meter.
-  claim (result is not none) == (@pacer.counted > old @pacer.counted)
-  claim result is none
+  // A sample is tried whenever one is counted, if the battery allows. None is counted ahead of the
+  // meter.
+  claim (result is not none)
+    == (@pacer.counted > old @pacer.counted and @status is not :battery_low(_))
+  claim @pacer.counted == old @pacer.counted
     or (last Rig.read_flow_meter() returned metered and @pacer.counted <= metered)
 
   // The caller is told of just the sample that was taken.
@@ -146,14 +148,15 @@ pub fn Sampler.wake(edit self) -> Sample? {
 
   if @status is not :sampling { return none }
   minute = Rig.read_minute()
+  slot = @open_slot()
+  due = @pacer.take_due(slot, Rig.read_flow_meter())
   recipe = Recipe { hose: @hose, dose_ml: @rack.dose_ml }
   if Rig.read_battery() < recipe.max_charge() + rig.max_sleep_charge {
+    @rack.record_missed(due)
     @stop(:battery_low(minute))
     return none
   }
 
-  slot = @rack.open_slot() else panic("sampling stops when the last bottle is full")
-  due = @pacer.take_due(slot, Rig.read_flow_meter())
   if due == 0 { return none }
 
   dose = take_sample(recipe, slot)
@@ -162,6 +165,41 @@ pub fn Sampler.wake(edit self) -> Sample? {
 
   if @rack.open_slot() is none { @stop(:bottles_full(minute)) }
   Sample { minute, slot, dose, skipped: due - 1 }
+}
+
+// Brings the record up to date when the bottles are collected. Samples may have fallen due while
+// the last one was being taken, and no wake will come to count them.
+pub fn Sampler.close_record(edit self) {
+  // **Every whole interval that's left on the meter is a missed sample,** and nothing else changes.
+  claim if @status is :sampling {
+    last Rig.read_flow_meter() returned metered
+      and metered - @pacer.counted < (old @pacer).interval_liters(old @rack.full)
+      and (@pacer.counted == old @pacer.counted or @pacer.counted <= metered)
+  } else {
+    @pacer.counted == old @pacer.counted
+  }
+
+  claim every slot in 0..bottle_count {
+    if slot == old @rack.full {
+      @rack.bottles[slot]
+          == rack.Bottle { ..old @rack.bottles[slot], missed: @rack.bottles[slot].missed }
+        and @pacer.counted - old @pacer.counted
+          == (@rack.bottles[slot].missed - old @rack.bottles[slot].missed)
+            * (old @pacer).interval_liters(slot)
+    } else {
+      @rack.bottles[slot] == old @rack.bottles[slot]
+    }
+  }
+
+  claim @status == old @status
+
+  if @status is not :sampling { return }
+  due = @pacer.take_due(@open_slot(), Rig.read_flow_meter())
+  @rack.record_missed(due)
+}
+
+fn Sampler.open_slot(self) -> Slot {
+  @rack.open_slot() else panic("sampling stops when the last bottle is full")
 }
 
 fn Sampler.stop(edit self, status: Status) {

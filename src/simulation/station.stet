@@ -53,6 +53,11 @@ pub fn Station.play<E>(edit self, to: Reading, on_sample: fn(Sample) fails E) {
   @latest = to
 }
 
+// Call this after the last reading. It takes no sample, since the creek isn't known beyond that.
+pub fn Station.finish(edit self) {
+  with Rig = edit @machine { @sampler.close_record() }
+}
+
 // The creek holds its level for the minute or two that a sample takes.
 fn Station.wake(edit self, minute: Minute, flow: F64) -> Sample? {
   claim never allocates
