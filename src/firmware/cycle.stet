@@ -72,7 +72,11 @@ pub fn take_sample(recipe: Recipe, slot: Slot) -> Dose? {
     pour never called
   }
 
+  // The dose is measured for the caller's own hose and size, so a short one is never called good.
+  claim before Gauge.calibrate(hose, _) { hose == recipe.hose }
+  claim before pour(used, _) { used == recipe }
   claim if result is some(dose) { dose.estimated_ml <= recipe.dose_ml }
+  claim if result is some(dose) { dose.is_good == (dose.estimated_ml == recipe.dose_ml) }
 
   purge(puff_pulses)
   Rig.move_arm(slot)
