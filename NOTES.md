@@ -8,6 +8,19 @@
   second one would give that moment too much weight, and cost room and battery.
 - **May a bottle be filled to the brim?** We say no. Doses are estimates, so a tenth of each bottle
   is kept free.
+- **Should it try less hard when no water comes?** We make three tries and two long purges every
+  time, since a lift that's too high looks like a leaf. That can spend the battery before the creek
+  rises within reach: records/storm.csv with `--hose 12 --height 9.8 --interval 200 --leaves 0`
+  stops at 6:07 with no dose, just before the peak. It could try only once after several misses in
+  a row, at the cost of clearing a stubborn leaf later.
+- **Should a dose that's interrupted before any water leaves the spout take up room?** We say yes,
+  as the spec counts interrupted doses at full size. With one dose to a bottle, that leaves a bottle
+  empty. It could be called missed instead.
+- **Must it cope with faulty hardware?** We say no, and the command can't simulate any. With a
+  sensor that's stuck dry, one sample pours up to a liter through the default hose, and is recorded
+  as missed. Doses are still called good when the hose is a meter off (30% wrong), when a worn tube
+  moves 5% less (6% too large), or when pulses are timed 5% off (4% wrong at 8 m). It could stop
+  after several misses in a row, take a calibration for the tube, and average the last few pulses.
 
 ## Rules that must always hold
 1. The arm never moves while water is being delivered.
@@ -41,4 +54,6 @@
 - A record may span a century, with flows up to 100,000 m³/s, which keeps the flow meter in range. A
   line may have 65,536 bytes with its ending, which keeps memory fixed. A longer one makes the
   record unreadable.
+- A line ends with LF or CR LF. A CR alone doesn't end one, or end a comment.
+- Flow is added up in floating point, so a century's total can be off by a few parts in a billion.
 - After a mistake in the record no table is printed, though `--verbose` may have printed samples.
