@@ -1,26 +1,9 @@
 # Notes
 
 ## Open questions about the spec
-- **When are bottles "short"?** We double the interval each time the bottles that are left have
-  halved: with 12, 6, 3 and 1 left. That covers 68 bottles' worth of flow with 24. A larger storm
-  still runs the rack out.
-- **Is an interrupted dose taken again?** We say no. Part of it is already in the bottle, so a
-  second one would give that moment too much weight, and cost room and battery.
-- **May a bottle be filled to the brim?** We say no. Doses are estimates, so a tenth of each bottle
-  is kept free.
-- **Should it try less hard when no water comes?** We make three tries and two long purges every
-  time, since a lift that's too high looks like a leaf. That can spend the battery before the creek
-  rises within reach: records/storm.csv with `--hose 12 --height 9.8 --interval 200 --leaves 0`
-  stops at 6:07 with no dose, just before the peak. It could try only once after several misses in
-  a row, at the cost of clearing a stubborn leaf later.
-- **Should a dose that's interrupted before any water leaves the spout take up room?** We say yes,
-  as the spec counts interrupted doses at full size. With one dose to a bottle, that leaves a bottle
-  empty. It could be called missed instead.
-- **Must it cope with faulty hardware?** We say no, and the command can't simulate any. With a
-  sensor that's stuck dry, one sample pours up to a liter through the default hose, and is recorded
-  as missed. Doses are still called good when the hose is a meter off (30% wrong), when a worn tube
-  moves 5% less (6% too large), or when pulses are timed 5% off (4% wrong at 8 m). It could stop
-  after several misses in a row, take a calibration for the tube, and average the last few pulses.
+- **Has a storm ended if its last wake also uses up the last bottle?** We say yes, and list that
+  minute under Ended, since only a low battery keeps a wake from ending a storm. It could be read as
+  a sampler that stopped during the storm, and listed as `-`.
 
 ## Rules that must always hold
 1. The arm never moves while water is being delivered.
@@ -33,9 +16,37 @@
 6. The interval doubles as bottles run short, and never changes within a bottle.
 7. The pump is never left running, the battery never dies in the middle of a sample, and a long
    record takes no more memory than a short one.
+8. No bottle ever holds water from two storms, or a first flush and any other dose.
+9. With `--start`, the pump runs only during a storm. A storm begins at a wake where the flow is
+   `--start` or more. It ends at the first wake that's `--hold` minutes or more after the flow was
+   seen below `--stop`, if every wake since, this one included, saw it below too. A wake that finds
+   the battery too low neither begins nor ends one.
+10. Each whole interval of a storm's flow gives one dose or one missed sample, so a storm is never
+    shown as more than fully covered.
 
 ## Other rules
-- The first sample is taken after one whole interval, and not at the start of the record.
+- The interval doubles each time the bottles that are left have halved: with 12, 6, 3 and 1 left.
+  Closed bottles count as used, however little they hold. A large storm can still run the rack out.
+- A tenth of each bottle is kept free, since doses are estimates.
+- An interrupted dose isn't taken again. It takes a whole dose's room, even if no water left the
+  spout.
+- A sample gets three tries and two long purges, however many were missed before it.
+- The sampler needn't cope with faulty hardware, and the command can't simulate any.
+- Without `--start`, the first sample is taken after one whole interval, and not at the start of the
+  record.
+- The sampler doesn't wake at the first reading or during a sample, so it doesn't see the flow then.
+  Seeing the flow costs no charge.
+- The flow, `--start` and `--stop` are rounded to the nearest liter a second, with halves up. The
+  options' ranges, and that `--stop` is no more than `--start`, are checked before rounding.
+- A storm's first flush is an ordinary sample. Its bottle is closed even if it was interrupted or
+  missed, and it covers no flow.
+- A storm's intervals count from the flow meter's reading at the wake that begins it. A sample
+  that's due at the wake that ends it is still taken, and a part interval is dropped. Between
+  storms, no sample falls due or is missed.
+- When a storm ends, the open bottle is closed if it has any dose or missed sample. Closing the last
+  bottle means that the bottles ran out at that minute.
+- A storm's flow goes by the flow meter, which reads whole liters. It's listed to the nearest m³,
+  with halves up.
 - If several samples fall due before the sampler can take one, it takes one and counts the rest as
   missed. A missed sample takes no room, and isn't made up later.
 - Samples that are still due when the record ends, or when the battery stops the sampler, are missed
