@@ -107,6 +107,7 @@ Scripted is Rig {
   fn move_arm(self, _slot: Slot) {}
   fn read_minute(self) -> Size { 0 }
   fn read_flow_meter(self) -> rig.Liters { 0 }
+  fn read_flow(self) -> rig.LitersPerSecond { 0 }
   fn read_battery(self) -> Size { 0 }
   fn power_down(self) {}
 

@@ -29,6 +29,7 @@ pub const max_arm_charge = 3500
 pub const max_sleep_charge = 12  // until the next wake
 
 pub type Liters = Int where 0 <= it <= 1 << 60
+pub type LitersPerSecond = Size
 
 pub type PumpMode = off | forward | reverse
 
@@ -51,6 +52,9 @@ pub port Rig {
 
   // All the water that has gone down the creek since the sampler was set up.
   read_flow_meter() -> Liters
+
+  // How fast the creek is flowing now. Reading it takes no charge.
+  read_flow() -> LitersPerSecond
 
   // The charge that's left.
   read_battery() -> Size

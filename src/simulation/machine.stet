@@ -22,12 +22,19 @@ const max_leaf_grip = 4000
 // How many leaves are caught, on average, in 100 liters of pumping.
 pub type Leaves = Int where 0 <= it <= 1000
 
+// Rounds a flow in m³/s, with halves up. A float may fall just short of the half that it stands
+// for, so without the nudge a steady 1.0005 would flicker between 1000 and 1001.
+pub fn liters_per_second(flow: F64) -> rig.LitersPerSecond {
+  (flow * 1000.0 * (1.0 + 1e-12)).round().to_int() else panic("a flow is limited")
+}
+
 pub type Machine {
   hose_ml: F64,
   leaf_chance: F64,  // for each pulse forward
   rng: random.Rng,
   leaf_grip: Size = 0,  // 0 while the strainer is clear
   lift_meters: F64 = 0.0,
+  flow: F64 = 0.0,  // in m³/s
   pump: PumpMode = :off,
   arm: Slot = 0,
   water_ml: F64 = 0.0,  // how far the water has come, from the strainer
@@ -56,6 +63,8 @@ pub fn Machine.new(
 pub fn Machine.set_clock(edit self, minute: Size) { @seconds = F64(minute) * 60.0 }
 
 pub fn Machine.set_lift(edit self, meters: F64) { @lift_meters = meters }
+
+pub fn Machine.set_flow(edit self, flow: F64) { @flow = flow }
 
 pub fn Machine.add_flow(edit self, liters: F64) { @creek_liters += liters }
 
@@ -158,6 +167,8 @@ pub Machine is Rig {
   fn read_flow_meter(self) -> rig.Liters {
     @creek_liters.round().to_int() else panic("a record's length and flows are limited")
   }
+
+  fn read_flow(self) -> rig.LitersPerSecond { liters_per_second(@flow) }
 
   fn read_battery(self) -> Size {
     ((F64(@battery_mah) - @used_mah) * 3600.0).floor().to_int() else panic("the charge is finite")

@@ -116,3 +116,9 @@ test "no job takes more charge than the firmware allows for it" {
 
   expect sleep_milliamps * 60.0 <= F64(rig.max_sleep_charge)
 }
+
+test "a flow is rounded to the nearest liter a second, with halves up" {
+  expect [0.0, 0.00049, 0.0005, 0.5005, 1.99949, 1.9995, 99_999.9994, 100_000.0].map(
+    flow => liters_per_second(flow)
+  ) == [0, 0, 1, 501, 1999, 2000, 99_999_999, 100_000_000]
+}

@@ -64,6 +64,7 @@ fn Station.wake(edit self, minute: Minute, flow: F64) -> Sample? {
 
   if @machine.is_busy_at(minute) { return none }
   @machine.sleep_until(minute)
+  @machine.set_flow(flow)
   @machine.set_lift(lift_meters(@height, flow))
   with Rig = edit @machine { @sampler.wake() }
 }

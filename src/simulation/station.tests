@@ -94,3 +94,17 @@ test "a sampler that waits for months powers down before its battery is flat" {
   expect station.play_all([(0, 0.0), (100_000, 0.0), (100_100, 9.0)]).is_empty()
   expect station.sampler.status is :battery_low(_)
 }
+
+test "a steady flow reads the same at every minute, even if it's on a half" {
+  (flow, liters) = each((0.0015, 2), (1.0005, 1001), (77_777.7775, 77_777_778))
+  for minute in 1..=97 {
+    between = flow_at(minute, Reading { minute: 0, flow }, Reading { minute: 97, flow })
+    expect machine.liters_per_second(between) == liters
+  }
+}
+
+test "the rig reads the record's flow at the minute of the wake" {
+  var station = Station(usual, clean_site)
+  _ = station.play_all([(0, 0.0), (3, 1.2346)])
+  expect (with Rig = edit station.machine { Rig.read_flow() }) == 1235
+}
