@@ -162,7 +162,7 @@ test "the report lists just the samples that fell due" (
     site = "--height {hose} --leaves {leaves} --seed {seed} --battery 5000"
     lines = run_command("{settings} {site}", input: "0,1\n90,1").stdout.lines()
     for slot in 0..24 {
-      untried_m3 = if slot == model.sampler.rack.full { 60 * last_minute - tried_m3 } else { 0 }
+      untried_m3 = if slot == model.sampler.rack.closed { 60 * last_minute - tried_m3 } else { 0 }
       expect words(lines[slot + 1])
         == model_row(slot, samples, untried_m3, interval, model.machine.poured_ml[slot])
     }

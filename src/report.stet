@@ -54,7 +54,7 @@ fn bottle_table(station: Station) -> Text {
 
 fn ending(station: Station) -> Text {
   match station.sampler.status {
-    :sampling => "The record ended with {rig.bottle_count - station.sampler.rack.full} of the bottles still open."
+    :sampling => "The record ended with {rig.bottle_count - station.sampler.rack.closed} of the bottles still open."
     :bottles_full(minute) => "The bottles ran out at {clock(minute)}."
     :battery_low(minute) => "The battery was too low for another sample at {clock(minute)}."
   }

@@ -39,3 +39,19 @@ test "every bottle takes as many doses as fit under its fill line" {
 
   expect rack.bottles.all(bottle => bottle.good == doses_each)
 }
+
+test "a bottle can be closed early if it has a dose or a missed sample, and not if it's unused" {
+  var rack = Rack(1000, 300)
+  rack.record_missed(0)
+  rack.close_if_used()
+  expect rack.open_slot() == 0
+
+  rack.record_dose(each(good(300), interrupted(0)), minute: 10)
+  rack.close_if_used()
+  rack.close_if_used()
+  expect rack.open_slot() == 1
+
+  rack.record_missed(1)
+  rack.close_if_used()
+  expect rack.open_slot() == 2
+}

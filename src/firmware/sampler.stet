@@ -62,7 +62,7 @@ pub fn Sampler.wake(edit self) -> Sample? {
   claim before Rig.set_pump(mode) {
     if mode == :forward {
       last Rig.move_arm(slot) returned _
-        and slot == old @rack.full
+        and slot == old @rack.closed
         and ((old @rack.bottles[slot]).doses() + 1) * old @rack.dose_ml <= old @rack.capacity_ml
     }
   }
@@ -79,10 +79,19 @@ pub fn Sampler.wake(edit self) -> Sample? {
   // It stops only for a low battery or a full rack, and then powers down for good.
   claim if old @status is :sampling {
     (@status is :battery_low(_)) == is_battery_low(old @hose, old @rack.dose_ml)
-      and (@status is :bottles_full(_)) == (take_sample called and @rack.full == bottle_count)
+      and (@status is :bottles_full(_)) == (take_sample called and @rack.closed == bottle_count)
       and (@status is not :sampling) == (Rig.power_down called)
   } else {
     @status == old @status and take_sample never called
+  }
+
+  // A bottle is left behind exactly when it has no room for another dose.
+  claim every slot in 0..bottle_count {
+    if slot == old @rack.closed {
+      @rack.closed
+        == slot
+          + if rack.has_room(@rack.bottles[slot], @rack.dose_ml, @rack.capacity_ml) { 0 } else { 1 }
+    }
   }
 
   // **Every dose is recorded once,** as it went and against that bottle, and nothing else is.
@@ -115,7 +124,7 @@ pub fn Sampler.wake(edit self) -> Sample? {
   // **Each of a bottle's own intervals gives it one dose or one missed sample,** and every whole
   // interval that the meter showed is counted, even by the wake that stops the sampler.
   claim every slot in 0..bottle_count {
-    if slot == old @rack.full {
+    if slot == old @rack.closed {
       @pacer.counted - old @pacer.counted
         == (samples_due(@rack.bottles[slot]) - samples_due(old @rack.bottles[slot]))
           * (old @pacer).interval_liters(slot)
@@ -126,7 +135,7 @@ pub fn Sampler.wake(edit self) -> Sample? {
 
   claim if old @status is :sampling {
     last Rig.read_flow_meter() returned metered
-      and metered - @pacer.counted < (old @pacer).interval_liters(old @rack.full)
+      and metered - @pacer.counted < (old @pacer).interval_liters(old @rack.closed)
   }
 
   // A sample is tried whenever one is counted, if the battery allows. None is counted ahead of the
@@ -173,14 +182,14 @@ pub fn Sampler.close_record(edit self) {
   // **Every whole interval that's left on the meter is a missed sample,** and nothing else changes.
   claim if @status is :sampling {
     last Rig.read_flow_meter() returned metered
-      and metered - @pacer.counted < (old @pacer).interval_liters(old @rack.full)
+      and metered - @pacer.counted < (old @pacer).interval_liters(old @rack.closed)
       and (@pacer.counted == old @pacer.counted or @pacer.counted <= metered)
   } else {
     @pacer.counted == old @pacer.counted
   }
 
   claim every slot in 0..bottle_count {
-    if slot == old @rack.full {
+    if slot == old @rack.closed {
       @rack.bottles[slot]
           == rack.Bottle { ..old @rack.bottles[slot], missed: @rack.bottles[slot].missed }
         and @pacer.counted - old @pacer.counted
@@ -199,7 +208,7 @@ pub fn Sampler.close_record(edit self) {
 }
 
 fn Sampler.open_slot(self) -> Slot {
-  @rack.open_slot() else panic("sampling stops when the last bottle is full")
+  @rack.open_slot() else panic("sampling stops when the last bottle is closed")
 }
 
 fn Sampler.stop(edit self, status: Status) {
