@@ -38,6 +38,9 @@ pub spec fn Pacer.interval_liters(self, slot: Slot) -> Int {
   1000 * @first_interval_m3 * stretch(slot)
 }
 
+// Counts intervals from this reading, and drops whatever was left over.
+pub fn Pacer.restart(edit self, metered: Liters) { @counted = metered }
+
 // Returns how many samples have fallen due since the last call. What's left over counts toward the
 // next one, so looking late doesn't make the pace drift.
 pub fn Pacer.take_due(edit self, slot: Slot, metered: Liters) -> Size {

@@ -4,13 +4,16 @@ import ./cycle { Dose, Recipe, take_sample }
 import ./gauge { DoseMl }
 import ./pacing { IntervalM3, Pacer }
 import ./rack { BottleMl, Rack }
-import ./rig { HoseMeters, Rig, Slot, bottle_count }
+import ./rig { HoseMeters, Liters, Rig, Slot, bottle_count }
+import ./storms { StormLog }
+import ./watch { Creek, Trigger, Watch }
 
 pub data Settings {
   hose: HoseMeters,
   capacity_ml: BottleMl,
   dose_ml: DoseMl,
   interval_m3: IntervalM3,
+  trigger: Trigger? = none,  // With none, it samples all the time and knows of no storms.
 } where dose_ml <= rack.fill_line_ml(capacity_ml)
 
 pub type Status = sampling | bottles_full(minute: Size) | battery_low(minute: Size)
@@ -26,6 +29,8 @@ pub type Sampler {
   pub readonly hose: HoseMeters,
   pub readonly rack: Rack,
   pub readonly pacer: Pacer,
+  pub readonly watch: Watch?,
+  pub readonly log: StormLog = StormLog(),
   pub readonly status: Status = :sampling,
 }
 
@@ -34,11 +39,12 @@ pub fn Sampler.new(settings: Settings) -> Sampler {
     hose: settings.hose,
     rack: Rack(settings.capacity_ml, settings.dose_ml),
     pacer: Pacer(settings.interval_m3),
+    watch: settings.trigger.map(trigger => Watch(trigger)),
   }
 }
 
-// Takes a sample if one is due. If several are, it takes just one, since water that's drawn after a
-// peak would say nothing about the peak.
+// Begins or ends a storm if the creek says so, and takes a sample if one is due. If several are, it
+// takes just one, since water that's drawn after a peak would say nothing about the peak.
 pub fn Sampler.wake(edit self) -> Sample? {
   claim never allocates
   claim terminates
@@ -158,7 +164,8 @@ pub fn Sampler.wake(edit self) -> Sample? {
   if @status is not :sampling { return none }
   minute = Rig.read_minute()
   slot = @open_slot()
-  due = @pacer.take_due(slot, Rig.read_flow_meter())
+  metered = Rig.read_flow_meter()
+  due = @take_due(slot, metered)
   recipe = Recipe { hose: @hose, dose_ml: @rack.dose_ml }
   if Rig.read_battery() < recipe.max_charge() + rig.max_sleep_charge {
     @rack.record_missed(due)
@@ -166,14 +173,38 @@ pub fn Sampler.wake(edit self) -> Sample? {
     return none
   }
 
-  if due == 0 { return none }
+  creek: Creek? = if edit @watch is some(watching) {
+    watching.observe(minute, Rig.read_flow())
+  } else {
+    none
+  }
 
-  dose = take_sample(recipe, slot)
-  @rack.record_missed(if dose is none { due } else { due - 1 })
-  if dose is some(poured) { @rack.record_dose(poured, minute) }
+  begins = creek == :high and not @log.is_under_way()
+  ends = creek == :settled and @log.is_under_way()
+  if begins {
+    @log.begin(minute, slot, metered)
+    @pacer.restart(metered)
+  }
 
+  var sample: Sample? = none
+  if begins or due > 0 {
+    dose = take_sample(recipe, slot)
+    skipped = if begins { 0 } else { due - 1 }
+    @rack.record_missed(if dose is none { skipped + 1 } else { skipped })
+    if dose is some(poured) {
+      @rack.record_dose(poured, minute)
+      if poured.is_good and @log.is_under_way() and not begins {
+        @log.record_covered(@pacer.interval_m3(slot))
+      }
+    }
+
+    sample = Sample { minute, slot, dose, skipped }
+  }
+
+  if ends { @log.end(minute) }
+  if begins or ends { @rack.close_if_used() }
   if @rack.open_slot() is none { @stop(:bottles_full(minute)) }
-  Sample { minute, slot, dose, skipped: due - 1 }
+  sample
 }
 
 // Brings the record up to date when the bottles are collected. Samples may have fallen due while
@@ -203,8 +234,16 @@ pub fn Sampler.close_record(edit self) {
   claim @status == old @status
 
   if @status is not :sampling { return }
-  due = @pacer.take_due(@open_slot(), Rig.read_flow_meter())
+  due = @take_due(@open_slot(), Rig.read_flow_meter())
   @rack.record_missed(due)
+}
+
+// Returns how many samples have fallen due. None do between storms.
+fn Sampler.take_due(edit self, slot: Slot, metered: Liters) -> Size {
+  if @watch is not none and not @log.is_under_way() { return 0 }
+  due = @pacer.take_due(slot, metered)
+  if @log.is_under_way() { @log.record_flow(metered, due, slot) }
+  due
 }
 
 fn Sampler.open_slot(self) -> Slot {

@@ -59,3 +59,76 @@ test "a low battery stops sampling between samples, even if every try is wasted"
   expect 300.0 < machine.used_mah < 600.0
   expect Rig.power_down.calls.size == 1
 }
+
+const stormy = Settings { ..usual, trigger: Trigger { start: 2000, stop: 1000, hold: 10 } }
+
+// `flow` is what the sampler sees at this wake, and `m3` is what has passed since the last.
+fn Sampler.wake_at(edit self, edit machine: Machine, minute: Size, flow: F64, m3: Int) -> Sample? {
+  machine.set_flow(flow)
+  @wake_after(edit machine, minute, m3)
+}
+
+test "before a storm, no sample falls due however much water passes" {
+  var sampler = Sampler(stormy), machine = Machine(8)
+  expect sampler.wake_at(edit machine, minute: 1, flow: 1.999, m3: 500) is none
+  machine.add_flow(500_000.0)
+  with Rig = edit machine { sampler.close_record() }
+  expect Rig.set_pump never called and sampler.log.count == 0
+  expect not sampler.rack.bottles.any(bottle => bottle.is_used())
+}
+
+test "a first flush has a bottle to itself even if it's missed, and intervals count from it" {
+  var sampler = Sampler(stormy), machine = Machine(8)
+  grip = each(0, 4000)
+  machine.catch_leaf(grip)
+  flush = try sampler.wake_at(edit machine, minute: 1, flow: 2.0, m3: 47)
+  expect flush.slot == 0 and flush.skipped == 0 and (flush.dose is none) == (grip > 0)
+  expect sampler.rack.bottles[0].doses() + sampler.rack.bottles[0].missed == 1
+
+  expect sampler.wake_at(edit machine, minute: 10, flow: 2.0, m3: 9) is none
+  expect sampler.wake_at(edit machine, minute: 11, flow: 2.0, m3: 1)?.slot == 1
+  expect sampler.log.all()[0].flow_m3() == 10 and sampler.log.all()[0].covered_m3 == 10
+}
+
+test "a sample that's due as a storm ends is taken, and only a used bottle is closed" {
+  (m3, closed) = each((9, 1), (19, 2))
+  var sampler = Sampler(stormy), machine = Machine(8)
+  _ = sampler.wake_at(edit machine, minute: 1, flow: 2.0, m3: 0)
+  expect sampler.wake_at(edit machine, minute: 5, flow: 0.999, m3: 0) is none
+  expect (sampler.wake_at(edit machine, minute: 15, flow: 0.999, m3) is none) == (m3 < 10)
+  expect sampler.log.all()[0].ended == 15 and sampler.rack.closed == closed
+
+  // The 9 m³ that were left over don't count toward the next storm.
+  expect sampler.wake_at(edit machine, minute: 20, flow: 2.0, m3: 0)?.slot == closed
+  expect sampler.wake_at(edit machine, minute: 25, flow: 2.0, m3: 9) is none
+}
+
+test "a wake that finds the battery too low begins no storm" {
+  var sampler = Sampler(stormy), machine = Machine(8, battery_mah: 100)
+  expect sampler.wake_at(edit machine, minute: 1, flow: 2.0, m3: 50) is none
+  expect sampler.status == :battery_low(1) and sampler.log.count == 0
+  expect not sampler.rack.bottles[0].is_used()
+}
+
+test "a wake that finds the battery too low ends no storm, but counts its missed samples" {
+  var sampler = Sampler(stormy), machine = Machine(8, battery_mah: 300)
+  _ = sampler.wake_at(edit machine, minute: 1, flow: 2.0, m3: 0)
+  _ = sampler.wake_at(edit machine, minute: 5, flow: 0.0, m3: 0)
+  expect sampler.wake_at(edit machine, minute: 30_000, flow: 0.0, m3: 25) is none
+  expect sampler.status == :battery_low(30_000) and sampler.rack.bottles[1].missed == 2
+  expect sampler.log.all()
+    == [storms.Storm { began: 1, flush_slot: 0, last_slot: 1, metered_to: 25_000 }]
+}
+
+test "a storm that ends in the last bottle runs the bottles out, whether it fills it or not" {
+  var sampler = Sampler(Settings { ..stormy, dose_ml: each(400, 900) }), machine = Machine(8)
+  for storm in 0..23 {
+    _ = sampler.wake_at(edit machine, minute: 100 * storm, flow: 2.0, m3: 0)
+    _ = sampler.wake_at(edit machine, minute: 100 * storm + 5, flow: 0.0, m3: 0)
+    m3 = if storm == 22 { 160 } else { 0 }
+    _ = sampler.wake_at(edit machine, minute: 100 * storm + 15, flow: 0.0, m3)
+  }
+
+  expect sampler.status == :bottles_full(2215) and sampler.log.all()[22].ended == 2215
+  expect sampler.rack.bottles[23].good == 1 and Rig.power_down.calls.size == 1
+}
