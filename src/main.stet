@@ -8,8 +8,9 @@ import ./firmware/pacing { IntervalM3 }
 import ./firmware/rack { BottleMl }
 import ./firmware/rig { HoseMeters, Rig }
 import ./firmware/sampler { Settings }
+import ./firmware/watch { HoldMinutes, Trigger }
 import ./report
-import ./simulation/machine { BatteryMah, Leaves }
+import ./simulation/machine { BatteryMah, Leaves, liters_per_second }
 import ./simulation/record
 import ./simulation/station { Height, Site, Station }
 
@@ -24,11 +25,18 @@ claim before sampler.Sampler.wake(woken) {
 // Without a limit, one endless line could take any amount of memory.
 const max_line_bytes = 65_536
 
+type Level = F64 where 0.001 <= it <= 100_000.0  // in m³/s
+
+const default_hold_minutes = 60
+
 // Runs a simulated stream sampler through a flow record, and lists what's in each bottle.
 // Each line of the record is MINUTE,FLOW, with the flow in cubic meters a second.
 data Options {
   record: cli.FileOrDash?,      // the flow record, or else standard input
   interval: IntervalM3 = 1000,  // flow between samples, until bottles run short
+  start: Level?,                // sample only in storms, which begin at this flow
+  stop: Level?,                 // a storm ends below this flow, or else below --start
+  hold: HoldMinutes?,           // how long the flow has to stay that low, or else 60
   dose: DoseMl = 200,           // size of a dose
   bottle: BottleMl = 1000,      // capacity of each of the 24 bottles
   hose: HoseMeters = 8,         // length of the hose
@@ -39,11 +47,17 @@ data Options {
   verbose: Bool,                // print each sample as it's taken
 }
   where dose <= rack.fill_line_ml(bottle), "--dose is more than nine tenths of --bottle",
-    height <= F64(hose), "--hose is too short to reach down --height"
+    height <= F64(hose), "--hose is too short to reach down --height",
+    stop is none or start is not none, "--stop needs --start",
+    hold is none or start is not none, "--hold needs --start",
+    not (start is some(high) and stop is some(low) and low > high), "--stop is more than --start"
 
 Options is cli.Cli {
   record as "RECORD",
   interval as "--interval M3",
+  start as "--start FLOW",
+  stop as "--stop FLOW",
+  hold as "--hold MINUTES",
   dose as "--dose ML",
   bottle as "--bottle ML",
   hose as "--hose METERS",
@@ -65,6 +79,15 @@ spec fn is_set_up_for(firmware: sampler.Sampler, options: Options) -> Bool {
     and firmware.pacer.first_interval_m3 == options.interval
 }
 
+fn trigger(options: Options) -> Trigger? {
+  start = try options.start
+  Trigger {
+    start: liters_per_second(start),
+    stop: liters_per_second(options.stop else start),
+    hold: options.hold else default_hold_minutes,
+  }
+}
+
 fn set_up(options: Options) -> Station {
   Station(
     Settings {
@@ -72,6 +95,7 @@ fn set_up(options: Options) -> Station {
       capacity_ml: options.bottle,
       dose_ml: options.dose,
       interval_m3: options.interval,
+      trigger: trigger(options),
     },
     Site {
       height: options.height,

@@ -295,3 +295,223 @@ test "however a run ends, the table accounts for every whole interval of flow un
     expect 0 <= passed_m3 - listed_m3 < open_interval_m3
   })
 }
+
+// What a run prints, without the rows of the bottles that it left unused.
+fn printed(options: Str, input: Str) -> Text {
+  result = run_command(options, input)
+  expect result.exit_code == 0 and result.stderr == ""
+
+  var kept = "", slot = 0
+  for line in result.stdout.lines() {
+    row = line.words().list()
+    if row.size == 9 and row[0] == "{slot + 1}" {
+      slot += 1
+      if words(line).ends_with("- - {row[3]} 0 0 0 0 0") { continue }
+    }
+
+    kept += "{line}\n"
+  }
+
+  expect slot == 24
+  kept
+}
+
+test "a dry week before the storm spends no bottle" with scenarios {
+  input = "0,0.2\n10080,0.2\n10140,2\n10200,8\n10440,2\n10620,0.2\n12000,0.2\n"
+  with_tool(() => {
+    expect printed("--start 1.1 --stop 0.5 --interval 5000 --leaves 0", input) == """
+      Bottle   First    Last  Every m3  Good  Interrupted  Missed  Estimated mL  Actual mL
+           1  168:30  168:30     flush     1            0       0           200        199
+           2  169:14  169:59      5000     4            0       0           800        799
+           3  170:09  170:43      5000     4            0       0           800        799
+           4  170:56  171:37      5000     4            0       0           800        797
+           5  171:52  172:47      5000     4            0       0           800        797
+           6  173:11  175:14      5000     4            0       0           800        798
+           7  177:28  177:28      5000     1            0       0           200        199
+
+      Storm   Began   Ended  Bottles  Flow m3  Covered m3
+          1  168:30  177:31      1-7   105042      105000
+
+      The record ended with 17 of the bottles still open.
+      Flow: 243360 m3 in all, 105000 m3 of it covered by good doses.
+      Battery: 675 of 7000 mAh used.
+
+      """
+  })
+}
+
+test "each storm has its own bottles, and one that's unused isn't closed" with scenarios {
+  input = "0,2\n5,2\n6,0\n20,0\n21,2\n55,2\n56,0\n70,0\n71,2\n75,2\n76,0\n90,0\n"
+  with_tool(() => {
+    expect printed("--start 1 --hold 0 --leaves 0", input) == """
+      Bottle  First  Last  Every m3  Good  Interrupted  Missed  Estimated mL  Actual mL
+           1   0:01  0:01     flush     1            0       0           200        199
+           2   0:21  0:21     flush     1            0       0           200        199
+           3   0:30  0:55      1000     4            0       0           800        800
+           4   1:11  1:11     flush     1            0       0           200        200
+
+      Storm  Began  Ended  Bottles  Flow m3  Covered m3
+          1   0:01   0:06        1      540           0
+          2   0:21   0:56      2-3     4140        4000
+          3   1:11   1:16        4      540           0
+
+      The record ended with 20 of the bottles still open.
+      Flow: 5460 m3 in all, 4000 m3 of it covered by good doses.
+      Battery: 204 of 7000 mAh used.
+
+      """
+  })
+}
+
+test "it says when no storm began" with scenarios {
+  input = "0,0.2\n600,0.9\n1440,0.2\n"
+  with_tool(() => {
+    expect printed("--start 1 --leaves 0", input) == """
+      Bottle  First  Last  Every m3  Good  Interrupted  Missed  Estimated mL  Actual mL
+
+      No storm began.
+
+      The record ended with 24 of the bottles still open.
+      Flow: 47520 m3 in all, 0 m3 of it covered by good doses.
+      Battery: 5 of 7000 mAh used.
+
+      """
+  })
+}
+
+test "a bottle with only missed samples is closed too" with scenarios {
+  input = "0,0\n9,0\n10,1\n40,1\n41,0\n99,0\n100,36\n110,36\n111,0\n130,0\n"
+  with_tool(() => {
+    expect printed("--start 1 --hold 5 --hose 12 --height 10.5 --interval 1500 --leaves 0", input)
+      == """
+        Bottle  First  Last  Every m3  Good  Interrupted  Missed  Estimated mL  Actual mL
+             1      -     -     flush     0            0       1             0          0
+             2      -     -      1500     0            0       1             0          0
+             3   1:40  1:40     flush     1            0       0           200        199
+             4   1:42  1:48      1500     4            0       7           800        798
+             5   1:50  1:50      1500     1            0       3           200        199
+
+        Storm  Began  Ended  Bottles  Flow m3  Covered m3
+            1   0:10   0:46      1-2     1830           0
+            2   1:40   1:57      3-5    22680        7500
+
+        The record ended with 19 of the bottles still open.
+        Flow: 25620 m3 in all, 7500 m3 of it covered by good doses.
+        Battery: 555 of 7000 mAh used.
+
+        """
+  })
+}
+
+test "closed bottles stretch the interval, and a flush in the last runs the bottles out"
+    with scenarios {
+  var input = "0,0\n"
+  for at in 0..1200 by 100 {
+    if at > 0 { input += "{at},0\n" }
+    input += "{at + 10},0\n{at + 11},5\n{at + 45},5\n{at + 46},0\n"
+  }
+
+  with_tool(() => {
+    expect printed("--start 4 --hold 20 --dose 400 --interval 2000 --height 4 --leaves 0", input)
+      == """
+        Bottle  First   Last  Every m3  Good  Interrupted  Missed  Estimated mL  Actual mL
+             1   0:11   0:11     flush     1            0       0           400        401
+             2   0:18   0:25      2000     2            0       0           800        801
+             3   0:31   0:38      2000     2            0       0           800        801
+             4   0:45   0:45      2000     1            0       0           400        400
+             5   1:51   1:51     flush     1            0       0           400        400
+             6   1:58   2:05      2000     2            0       0           800        800
+             7   2:11   2:18      2000     2            0       0           800        799
+             8   2:25   2:25      2000     1            0       0           400        400
+             9   3:31   3:31     flush     1            0       0           400        399
+            10   3:38   3:45      2000     2            0       0           800        799
+            11   3:51   3:58      2000     2            0       0           800        798
+            12   4:05   4:05      2000     1            0       0           400        399
+            13   5:11   5:11     flush     1            0       0           400        399
+            14   5:25   5:38      4000     2            0       0           800        802
+            15   6:51   6:51     flush     1            0       0           400        401
+            16   7:05   7:18      4000     2            0       0           800        801
+            17   8:31   8:31     flush     1            0       0           400        401
+            18   8:45   8:58      4000     2            0       0           800        801
+            19  10:11  10:11     flush     1            0       0           400        400
+            20  10:38  10:38      8000     1            0       0           400        400
+            21  11:51  11:51     flush     1            0       0           400        400
+            22  13:31  13:31     flush     1            0       0           400        400
+            23  15:11  15:11     flush     1            0       0           400        400
+            24  16:51  16:51     flush     1            0       0           400        400
+
+        Storm  Began  Ended  Bottles  Flow m3  Covered m3
+            1   0:11   1:06      1-4    10350       10000
+            2   1:51   2:46      5-8    10350       10000
+            3   3:31   4:26     9-12    10350       10000
+            4   5:11   6:06    13-14    10350        8000
+            5   6:51   7:46    15-16    10350        8000
+            6   8:31   9:26    17-18    10350        8000
+            7  10:11  11:06    19-20    10350        8000
+            8  11:51  12:46       21    10350           0
+            9  13:31  14:26       22    10350           0
+           10  15:11  16:06       23    10350           0
+           11  16:51      -       24        0           0
+
+        The bottles ran out at 16:51.
+        Flow: 126000 m3 in all, 62000 m3 of it covered by good doses.
+        Battery: 1005 of 7000 mAh used.
+
+        """
+  })
+}
+
+test "a storm in which the battery stops the sampler has no end" with scenarios {
+  input = "0,0.2\n59,0.2\n60,3\n600,3\n"
+  with_tool(() => {
+    expect printed("--start 1 --battery 420 --leaves 0", input) == """
+      Bottle  First  Last  Every m3  Good  Interrupted  Missed  Estimated mL  Actual mL
+           1   1:00  1:00     flush     1            0       0           200        199
+           2   1:06  1:23      1000     4            0       0           800        798
+           3   1:28  1:34      1000     2            0       0           400        399
+
+      Storm  Began  Ended  Bottles  Flow m3  Covered m3
+          1   1:00      -      1-3     6300        6000
+
+      The battery was too low for another sample at 1:35.
+      Flow: 98004 m3 in all, 6000 m3 of it covered by good doses.
+      Battery: 211 of 420 mAh used.
+
+      """
+  })
+}
+
+test "a wrong --start, --stop or --hold is refused by name" with scenarios {
+  with_tool(() => {
+    for (options, message) in [
+      ("--start 1 --stop 1.5", "--stop is more than --start"),
+      ("--start 1.0001 --stop 1.0002", "--stop is more than --start"),
+      ("--stop 1", "--stop needs --start"),
+      ("--hold 60", "--hold needs --start"),
+      ("--start 0.0009", "--start must be"),
+      ("--start 100000.1", "--start must be"),
+      ("--start nan", "--start has to be"),
+      ("--start 1 --stop 0", "--stop must be"),
+      ("--start 1 --hold -1", "--hold must be"),
+      ("--start 1 --hold 1.5", "--hold has to be"),
+      ("--start 1 --hold 10081", "--hold must be"),
+    ] {
+      result = run_command("steady.csv {options}")
+      expect result.exit_code == 2 and result.stdout == "" and result.stderr.contains(message)
+    }
+  })
+}
+
+test "the levels are rounded like the flow, and may be at either end of their range"
+    with scenarios {
+  with_tool(() => {
+    for (options, input, storm) in [
+      ("--start 1.0004 --hold 0", "0,0.9995\n3,0.9995\n4,0.9994", "1 0:01 0:04"),
+      ("--start 1.0005 --stop 0.9995 --hold 0", "0,1\n2,1\n3,1.0005\n6,1\n7,0.999", "1 0:03 0:07"),
+      ("--start 0.001", "0,0.001\n4,0.001\n5,0\n99,0", "1 0:01 1:05"),
+      ("--start 100000 --hold 10080", "0,100000\n4,100000\n5,0\n20000,0", "1 0:01 168:05"),
+    ] {
+      expect words(run_command("{options} --leaves 0", input).stdout.lines()[27]).starts_with(storm)
+    }
+  })
+}

@@ -3,6 +3,7 @@ import unicode
 import ./firmware/rack { Bottle }
 import ./firmware/rig { Slot }
 import ./firmware/sampler { Sample }
+import ./firmware/storms { Storm }
 import ./simulation/station { Station }
 
 // Hours and minutes from the record's minute 0.
@@ -26,12 +27,20 @@ pub fn sample_line(sample: Sample) -> Text {
   line + "\n"
 }
 
+fn aligned(rows: [List<Text>]) -> Text {
+  unicode.format_table(rows, List.filled(rows[0].size, unicode.Align.right))
+}
+
 fn bottle_row(station: Station, slot: Slot, bottle: Bottle) -> List<Text> {
   [
     "{slot + 1}",
     bottle.dosed.map(minutes => clock(minutes.first)) else "-",
     bottle.dosed.map(minutes => clock(minutes.last)) else "-",
-    "{station.sampler.pacer.interval_m3(slot)}",
+    if station.sampler.log.is_flush(slot) {
+      "flush"
+    } else {
+      "{station.sampler.pacer.interval_m3(slot)}"
+    },
     "{bottle.good}",
     "{bottle.interrupted}",
     "{bottle.missed}",
@@ -49,7 +58,31 @@ fn bottle_table(station: Station) -> Text {
   ]
 
   for slot, bottle in station.sampler.rack.bottles { rows.push(bottle_row(station, slot, bottle)) }
-  unicode.format_table(rows, List.filled(rows[0].size, unicode.Align.right))
+  aligned(rows)
+}
+
+fn storm_row(number: Int, storm: Storm) -> List<Text> {
+  (first, last) = (storm.flush_slot + 1, storm.last_slot + 1)
+  [
+    "{number}",
+    clock(storm.began),
+    storm.ended.map(minute => clock(minute)) else "-",
+    if first == last { "{first}" } else { "{first}-{last}" },
+    "{storm.flow_m3()}",
+    "{storm.covered_m3}",
+  ]
+}
+
+fn storm_table(storms: [Storm]) -> Text {
+  if storms.is_empty() { return "No storm began.\n" }
+  var rows: List<List<Text>> = [["Storm", "Began", "Ended", "Bottles", "Flow m3", "Covered m3"]]
+  for index, storm in storms { rows.push(storm_row(index + 1, storm)) }
+  aligned(rows)
+}
+
+fn tables(station: Station) -> Text {
+  if station.sampler.watch is none { return bottle_table(station) }
+  "{bottle_table(station)}\n{storm_table(station.sampler.log.all())}"
 }
 
 fn ending(station: Station) -> Text {
@@ -60,10 +93,11 @@ fn ending(station: Station) -> Text {
   }
 }
 
-// Each good dose stands for one interval of the creek's flow.
+// Each good dose but a first flush stands for one interval of the creek's flow.
 fn sampled_m3(station: Station) -> Int {
   var total = 0
   for slot, bottle in station.sampler.rack.bottles {
+    if station.sampler.log.is_flush(slot) { continue }
     total += bottle.good * station.sampler.pacer.interval_m3(slot)
   }
 
@@ -73,7 +107,7 @@ fn sampled_m3(station: Station) -> Int {
 pub fn summary(station: Station) -> Text {
   total_m3 = (station.machine.creek_liters / 1000.0).to_fixed(0)
   """
-    {bottle_table(station)}
+    {tables(station)}
     {ending(station)}
     Flow: {total_m3} m3 in all, {sampled_m3(station)} m3 of it covered by good doses.
     Battery: {station.machine.used_mah.to_fixed(0)} of {station.machine.battery_mah} mAh used.
