@@ -44,7 +44,7 @@ data Options {
   battery: BatteryMah = 7000,   // the battery's charge
   leaves: Leaves = 10,          // leaves caught in 100 liters of pumping
   seed: Int = 1,                // chooses when the leaves come
-  verbose: Bool,                // print each sample as it's taken
+  verbose: Bool,                // print each sample and storm as it happens
 }
   where dose <= rack.fill_line_ml(bottle), "--dose is more than nine tenths of --bottle",
     height <= F64(hose), "--hose is too short to reach down --height",
@@ -115,7 +115,7 @@ fn run(options: Options) {
   io.reader_or_stdin(options.record?.path()).each_line(max_line_bytes, line => {
     line_number += 1
     reading = record.parse_line(line) else return
-    site.play(reading, sample => if options.verbose { print(report.sample_line(sample)) })
+    site.play(reading, event => if options.verbose { print(report.event_line(event)) })
   }) catch e {
     fail match e {
       record.Problem(problem) => Failure.bad_line(line_number, problem)

@@ -148,7 +148,9 @@ test "the report lists just the samples that fell due" (
   )
   var samples = List<sampler.Sample>()
   for minute in [0, 90] {
-    model.play(record.Reading { minute, flow: 1.0 }, sample => samples.push(sample))
+    model.play(record.Reading { minute, flow: 1.0 }, event => if event is :sampled(sample) {
+      samples.push(sample)
+    })
   }
 
   covered_m3 = samples
@@ -513,5 +515,46 @@ test "the levels are rounded like the flow, and may be at either end of their ra
     ] {
       expect words(run_command("{options} --leaves 0", input).stdout.lines()[27]).starts_with(storm)
     }
+  })
+}
+
+test "--verbose prints when storms begin and end" with scenarios {
+  input = "0,0.5\n10,2\n20,2\n21,1\n50,1\n51,0.5\n60,0.5\n61,1.5\n70,1.5\n71,0.5\n100,0.5\n101,1.999\n110,1.999\n111,3\n125,3\n"
+  with_tool(() => {
+    expect printed("--start 2 --stop 1 --hold 10 --verbose --leaves 0", input) == """
+      0:10 storm 1 began
+      0:10 bottle 1: good, 200 mL in 24.8 turns at a lift of 4.3 m
+      0:19 bottle 2: good, 200 mL in 24.8 turns at a lift of 4.3 m
+      0:33 bottle 2: good, 200 mL in 25.3 turns at a lift of 4.5 m
+      0:50 bottle 2: good, 200 mL in 25.3 turns at a lift of 4.5 m
+      1:08 bottle 2: good, 200 mL in 25.1 turns at a lift of 4.4 m
+      1:21 storm 1 ended
+      1:51 storm 2 began
+      1:51 bottle 3: good, 200 mL in 24.4 turns at a lift of 4.1 m
+      1:57 bottle 4: good, 200 mL in 24.4 turns at a lift of 4.1 m
+      2:03 bottle 4: good, 200 mL in 24.4 turns at a lift of 4.1 m
+      Bottle  First  Last  Every m3  Good  Interrupted  Missed  Estimated mL  Actual mL
+           1   0:10  0:10     flush     1            0       0           200        199
+           2   0:19  1:08      1000     4            0       0           800        798
+           3   1:51  1:51     flush     1            0       0           200        200
+           4   1:57  2:03      1000     2            0       0           400        399
+
+      Storm  Began  Ended  Bottles  Flow m3  Covered m3
+          1   0:10   1:21      1-2     4575        4000
+          2   1:51      -      3-4     2520        2000
+
+      The record ended with 21 of the bottles still open.
+      Flow: 9719 m3 in all, 6000 m3 of it covered by good doses.
+      Battery: 233 of 7000 mAh used.
+
+      """
+  })
+}
+
+test "--verbose prints a storm's end after the sample at that wake" with scenarios {
+  with_tool(() => {
+    options = "-v --start 1 --hold 0 --interval 200 --leaves 0"
+    expect run_command(options, input: "0,1\n4,1\n5,0.5").stdout.lines()[2..4]
+      == ["0:05 bottle 2: good, 200 mL in 25.7 turns at a lift of 4.6 m", "0:05 storm 1 ended"]
   })
 }

@@ -4,7 +4,7 @@ import ./firmware/rack { Bottle }
 import ./firmware/rig { Slot }
 import ./firmware/sampler { Sample }
 import ./firmware/storms { Storm }
-import ./simulation/station { Station }
+import ./simulation/station { Event, Station }
 
 // Hours and minutes from the record's minute 0.
 fn clock(minute: Size) -> Text { "{minute / 60}:{(minute % 60).zero_pad(2)}" }
@@ -25,6 +25,14 @@ pub fn sample_line(sample: Sample) -> Text {
   }
 
   line + "\n"
+}
+
+pub fn event_line(event: Event) -> Text {
+  match event {
+    :storm_began(number, minute) => "{clock(minute)} storm {number} began\n"
+    :sampled(sample) => sample_line(sample)
+    :storm_ended(number, minute) => "{clock(minute)} storm {number} ended\n"
+  }
 }
 
 fn aligned(rows: [List<Text>]) -> Text {

@@ -10,6 +10,12 @@ pub type Height = F64 where 0.0 <= it <= 30.0
 
 pub data Site { height: Height, leaves: Leaves, seed: Int, battery_mah: BatteryMah }
 
+// What a wake did. Storms are numbered from 1.
+pub type Event =
+  | storm_began(number: Int, minute: Size)
+  | sampled(Sample)
+  | storm_ended(number: Int, minute: Size)
+
 pub type Station {
   height: Height,
   pub readonly sampler: Sampler,
@@ -35,7 +41,7 @@ fn flow_at(minute: Int, from: Reading, to: Reading) -> F64 {
 }
 
 // Runs up to the time of this reading. The first one sets the sampler up.
-pub fn Station.play<E>(edit self, to: Reading, on_sample: fn(Sample) fails E) {
+pub fn Station.play<E>(edit self, to: Reading, on_event: fn(Event) fails E) {
   from = @latest else {
     @latest = to
     @machine.set_clock(to.minute)
@@ -47,7 +53,11 @@ pub fn Station.play<E>(edit self, to: Reading, on_sample: fn(Sample) fails E) {
     flow = flow_at(minute, from, to)
     mean_flow = (flow_at(minute - 1, from, to) + flow) / 2.0
     @machine.add_flow(mean_flow * 60.0 * 1000.0)
-    if @wake(minute, flow) is some(sample) { on_sample(sample) }
+    sample = @wake(minute, flow)
+    storms = @sampler.log.all()
+    if storms.last()?.began == minute { on_event(:storm_began(storms.size, minute)) }
+    if sample is some(taken) { on_event(:sampled(taken)) }
+    if storms.last()?.ended == minute { on_event(:storm_ended(storms.size, minute)) }
   }
 
   @latest = to

@@ -6,7 +6,7 @@ const clean_site = Site { height: 5.0, leaves: 0, seed: 1, battery_mah: 7000 }
 fn Station.play_all(edit self, readings: [(Minute, F64)]) -> List<Sample> {
   var samples = List<Sample>()
   for (minute, flow) in readings {
-    @play(Reading { minute, flow }, sample => samples.push(sample))
+    @play(Reading { minute, flow }, event => if event is :sampled(sample) { samples.push(sample) })
   }
 
   samples
