@@ -1,6 +1,7 @@
 // These tests run the real main on a simulated computer.
 import server/scenarios { CommandResult, run_command, start_command }
 import ./firmware/cycle
+import ./model { Model, Plan }
 
 // 60 m³ a minute for half an hour.
 const steady = "minute,flow\n0,1\n30,1\n"
@@ -556,5 +557,56 @@ test "--verbose prints a storm's end after the sample at that wake" with scenari
     options = "-v --start 1 --hold 0 --interval 200 --leaves 0"
     expect run_command(options, input: "0,1\n4,1\n5,0.5").stdout.lines()[2..4]
       == ["0:05 bottle 2: good, 200 mL in 25.7 turns at a lift of 4.6 m", "0:05 storm 1 ended"]
+  })
+}
+
+type Quarters = Int where 1 <= it <= 4
+type Spell = Int where 1 <= it <= 8
+type ShortHold = Int where 0 <= it <= 6
+type DosesPerBottle = Int where 1 <= it <= 3
+
+// The flows and the levels are a few quarters of a m³/s, so that they're often equal.
+test "storms and their bottles are just as a plain model has them" (
+  spells: [(Spell, Quarters); 6],
+  levels: (Quarters, Quarters),
+  hold: ShortHold,
+  hose: HoseMeters,
+  doses_per_bottle: DosesPerBottle,
+  interval_m3: ShortInterval,
+  leaves: Leaves,
+  seed: Int,
+  small_battery: SmallBattery,
+) with scenarios {
+  // These runs tend to end with the battery, with the record and with the bottles.
+  (battery, rounds) = each((small_battery, 2), (100_000, 1), (100_000, 12))
+  var flows = List<Int>(), input = ""
+  for _ in 0..rounds {
+    for (minutes, quarters) in spells { flows.grow_by(minutes, 250 * quarters) }
+    flows.grow_by(spells[0].0, 0)
+  }
+
+  for minute, flow in flows { input += "{minute},{flow}e-3\n" }
+  (start, stop) = (250 * max(levels.0, levels.1), 250 * min(levels.0, levels.1))
+  recipe = cycle.Recipe { hose, dose_ml: 100 }
+  var model = Model(
+    Plan { recipe, doses_per_bottle, interval_m3, start, stop, hold },
+    machine.Machine(hose, leaves, seed, battery),
+  )
+  model.play(flows)
+
+  with_tool(() => {
+    trigger = "--start {start}e-3 --stop {stop}e-3 --hold {hold}"
+    settings = "--hose {hose} --dose 100 --bottle {120 * doses_per_bottle} --interval {interval_m3}"
+    site = "--height 0 --leaves {leaves} --seed {seed} --battery {battery}"
+    lines =
+      run_command("{trigger} {settings} {site}", input).stdout.lines().map(line => words(line))
+    for slot in 0..24 {
+      row = lines[slot + 1].words().list()
+      expect "{row[3..7].join(" ")} {row[8]}" == model.bottle_row(slot)
+    }
+
+    expect lines[26..lines.size - 4] == model.storm_list()
+    expect lines[lines.size - 3] == model.ending()
+    expect lines[lines.size - 2].contains(", {model.covered_m3()} m3 of it covered")
   })
 }
