@@ -17,7 +17,8 @@ import ./simulation/station { Height, Site, Station }
 // Nothing can get around the claims on `wake` by driving the hardware itself.
 claim never uses Rig except [sampler.Sampler.wake, Rig.read_flow_meter]
 
-// **The sampler works with the user's own bottle, dose, hose and interval,** at every wake.
+// **The sampler works with the user's own bottle, dose, hose, interval and storm levels,** at every
+// wake.
 claim before sampler.Sampler.wake(woken) {
   any cli.read<Options>(_, _, _, _, _) returned options { is_set_up_for(woken, options) }
 }
@@ -77,6 +78,14 @@ spec fn is_set_up_for(firmware: sampler.Sampler, options: Options) -> Bool {
     and firmware.rack.dose_ml == options.dose
     and firmware.hose == options.hose
     and firmware.pacer.first_interval_m3 == options.interval
+    and if options.start is some(start) {
+      firmware.watch is some(watching)
+        and watching.trigger.start == liters_per_second(start)
+        and watching.trigger.stop == liters_per_second(options.stop else start)
+        and watching.trigger.hold == (options.hold else 60)
+    } else {
+      firmware.watch is none
+    }
 }
 
 fn trigger(options: Options) -> Trigger? {

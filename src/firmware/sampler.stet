@@ -5,7 +5,7 @@ import ./gauge { DoseMl }
 import ./pacing { IntervalM3, Pacer }
 import ./rack { BottleMl, Rack }
 import ./rig { HoseMeters, Liters, Rig, Slot, bottle_count }
-import ./storms { StormLog }
+import ./storms { Storm, StormLog }
 import ./watch { Creek, Trigger, Watch }
 
 pub data Settings {
@@ -33,6 +33,40 @@ pub type Sampler {
   pub readonly log: StormLog = StormLog(),
   pub readonly status: Status = :sampling,
 }
+  claim if @watch is none { @log.count == 0 }
+
+  // A storm finds the open bottle unused, since the last one's bottles are all closed.
+  claim if @watch is not none and not @log.is_under_way() and @rack.closed < bottle_count {
+    not @rack.bottles[@rack.closed].is_used()
+  }
+
+  claim every at in 0..@log.count {
+    @log.storms[at].flush_slot <= @log.storms[at].last_slot
+      and @rack.bottles[@log.storms[at].last_slot].is_used()
+      and (@log.storms[at].ended is none or @log.storms[at].last_slot < @rack.closed)
+  }
+
+  // **No two storms share a bottle, and a first flush is alone in a closed one.**
+  claim every later in 0..@log.count {
+    every at in 0..later { @log.storms[at].last_slot < @log.storms[later].flush_slot }
+  }
+
+  claim every at in 0..@log.count {
+    @log.storms[at].flush_slot < @rack.closed
+      and samples_due(@rack.bottles[@log.storms[at].flush_slot]) == 1
+  }
+
+  // **No storm is more than fully covered.**
+  claim every at in 0..@log.count {
+    1000 * @log.storms[at].covered_m3 <= @log.storms[at].metered_to - @log.storms[at].metered_from
+      and @log.storms[at].covered_m3 <= @log.storms[at].flow_m3()
+  }
+
+  claim if @log.is_under_way() {
+    @log.latest().metered_from + 1000 * @log.latest().covered_m3
+      <= @pacer.counted
+      <= @log.latest().metered_to
+  }
 
 pub fn Sampler.new(settings: Settings) -> Sampler {
   Sampler {
@@ -85,18 +119,93 @@ pub fn Sampler.wake(edit self) -> Sample? {
   // It stops only for a low battery or a full rack, and then powers down for good.
   claim if old @status is :sampling {
     (@status is :battery_low(_)) == is_battery_low(old @hose, old @rack.dose_ml)
-      and (@status is :bottles_full(_)) == (take_sample called and @rack.closed == bottle_count)
+      and (@status is :bottles_full(_)) == (@rack.closed == bottle_count)
       and (@status is not :sampling) == (Rig.power_down called)
   } else {
     @status == old @status and take_sample never called
   }
 
-  // A bottle is left behind exactly when it has no room for another dose.
+  // The watch is shown the flow at every wake that the battery allows, and at no other time.
+  claim if old @watch is some(was) {
+    @watch is some(now)
+      and now.trigger == was.trigger
+      and if old @status is :sampling and @status is not :battery_low(_) {
+        last Rig.read_minute() returned minute
+          and last Rig.read_flow() returned flow
+          and now.seen == was.seen + [watch.Sighting { minute, flow }]
+      } else {
+        now.seen == was.seen
+      }
+  } else {
+    @watch is none
+  }
+
+  // **Storms begin and end just when the flow says,** and never at a wake that finds the battery
+  // low.
+  claim @log.count
+    == old @log.count + if not (old @log).is_under_way() and saw_start(old self) { 1 } else { 0 }
+  claim if (old @log).is_under_way() and @watch is some(now) and watch.is_in_order(now.seen) {
+    has_ended(old self, self) == (Rig.read_flow called and watch.has_settled(now.seen, now.trigger))
+  }
+
+  claim if old @status is not :sampling or @status is :battery_low(_) {
+    Rig.read_flow never called and not has_ended(old self, self)
+  }
+
+  // **With a trigger, the pump runs only during a storm.**
+  claim before Rig.set_pump(_) { not (old self).is_waiting() or saw_start(old self) }
+
+  // **Whatever a bottle is given is listed under the storm of the moment,** and no other.
+  claim every slot in 0..bottle_count {
+    if @watch is not none
+        and (@rack.bottles[slot] != old @rack.bottles[slot] or take_sample(_, slot) called) {
+      ((old @log).is_under_way() or has_begun(old self, self))
+        and @log.latest().last_slot == slot
+        and (@log.latest().flush_slot == slot) == has_begun(old self, self)
+    }
+  }
+
+  // A storm begins with one sample, which covers no flow, and its intervals count from that wake.
+  claim if has_begun(old self, self) {
+    last Rig.read_flow_meter() returned metered
+      and @pacer.counted == metered
+      and result is some(flush)
+      and flush.skipped == 0
+      and @log.latest() == Storm {
+        began: flush.minute,
+        flush_slot: flush.slot,
+        last_slot: flush.slot,
+        metered_from: metered,
+        metered_to: metered,
+      }
+  }
+
+  // Only the storm that's under way changes, and each good dose covers one interval of it.
+  claim is_logged(old self, self)
+  claim if (old @log).is_under_way() and old @status is :sampling {
+    last Rig.read_minute() returned minute
+      and (@log.latest().ended else minute) == minute
+      and 1000 * (@log.latest().covered_m3 - (old @log).latest().covered_m3)
+        == if was_dosed(old @rack.closed, true) {
+          (old @pacer).interval_liters(old @rack.closed)
+        } else {
+          0
+        }
+  }
+
+  // A bottle is closed exactly when it has no room for another dose, or holds a first flush, or has
+  // been used by a storm that ends.
   claim every slot in 0..bottle_count {
     if slot == old @rack.closed {
       @rack.closed
         == slot
-          + if rack.has_room(@rack.bottles[slot], @rack.dose_ml, @rack.capacity_ml) { 0 } else { 1 }
+          + if not rack.has_room(@rack.bottles[slot], @rack.dose_ml, @rack.capacity_ml)
+              or has_begun(old self, self)
+              or (has_ended(old self, self) and samples_due(@rack.bottles[slot]) > 0) {
+                1
+              } else {
+                0
+              }
     }
   }
 
@@ -128,18 +237,19 @@ pub fn Sampler.wake(edit self) -> Sample? {
   }
 
   // **Each of a bottle's own intervals gives it one dose or one missed sample,** and every whole
-  // interval that the meter showed is counted, even by the wake that stops the sampler.
+  // interval that the meter showed is counted, even by the wake that stops the sampler. A first
+  // flush isn't one of them, and there are none between storms.
   claim every slot in 0..bottle_count {
-    if slot == old @rack.closed {
+    if slot != old @rack.closed {
+      @rack.bottles[slot] == old @rack.bottles[slot]
+    } else if not has_begun(old self, self) {
       @pacer.counted - old @pacer.counted
         == (samples_due(@rack.bottles[slot]) - samples_due(old @rack.bottles[slot]))
           * (old @pacer).interval_liters(slot)
-    } else {
-      @rack.bottles[slot] == old @rack.bottles[slot]
     }
   }
 
-  claim if old @status is :sampling {
+  claim if old @status is :sampling and not (old self).is_waiting() {
     last Rig.read_flow_meter() returned metered
       and metered - @pacer.counted < (old @pacer).interval_liters(old @rack.closed)
   }
@@ -147,7 +257,8 @@ pub fn Sampler.wake(edit self) -> Sample? {
   // A sample is tried whenever one is counted, if the battery allows. None is counted ahead of the
   // meter.
   claim (result is not none)
-    == (@pacer.counted > old @pacer.counted and @status is not :battery_low(_))
+    == (has_begun(old self, self)
+      or (@pacer.counted > old @pacer.counted and @status is not :battery_low(_)))
   claim @pacer.counted == old @pacer.counted
     or (last Rig.read_flow_meter() returned metered and @pacer.counted <= metered)
 
@@ -165,7 +276,7 @@ pub fn Sampler.wake(edit self) -> Sample? {
   minute = Rig.read_minute()
   slot = @open_slot()
   metered = Rig.read_flow_meter()
-  due = @take_due(slot, metered)
+  due = if @is_waiting() { 0 } else { take_due(edit @pacer, edit @log, slot, metered) }
   recipe = Recipe { hose: @hose, dose_ml: @rack.dose_ml }
   if Rig.read_battery() < recipe.max_charge() + rig.max_sleep_charge {
     @rack.record_missed(due)
@@ -201,6 +312,10 @@ pub fn Sampler.wake(edit self) -> Sample? {
     sample = Sample { minute, slot, dose, skipped }
   }
 
+  prove samples_due(@rack.bottles[slot]) - samples_due(old @rack.bottles[slot])
+    == if begins { 1 } else { due }
+  prove begins or @pacer.counted - old @pacer.counted == due * (old @pacer).interval_liters(slot)
+
   if ends { @log.end(minute) }
   if begins or ends { @rack.close_if_used() }
   if @rack.open_slot() is none { @stop(:bottles_full(minute)) }
@@ -210,8 +325,9 @@ pub fn Sampler.wake(edit self) -> Sample? {
 // Brings the record up to date when the bottles are collected. Samples may have fallen due while
 // the last one was being taken, and no wake will come to count them.
 pub fn Sampler.close_record(edit self) {
-  // **Every whole interval that's left on the meter is a missed sample,** and nothing else changes.
-  claim if @status is :sampling {
+  // **Every whole interval that's left on the meter is a missed sample,** unless it's between
+  // storms, and nothing else changes.
+  claim if @status is :sampling and not (old self).is_waiting() {
     last Rig.read_flow_meter() returned metered
       and metered - @pacer.counted < (old @pacer).interval_liters(old @rack.closed)
       and (@pacer.counted == old @pacer.counted or @pacer.counted <= metered)
@@ -231,18 +347,25 @@ pub fn Sampler.close_record(edit self) {
     }
   }
 
-  claim @status == old @status
+  claim @status == old @status and @rack.closed == old @rack.closed
+  claim @log.count == old @log.count and is_logged(old self, self)
+  claim if (old @log).is_under_way() {
+    @log.is_under_way() and @log.latest().covered_m3 == (old @log).latest().covered_m3
+  }
 
-  if @status is not :sampling { return }
-  due = @take_due(@open_slot(), Rig.read_flow_meter())
+  if @status is not :sampling or @is_waiting() { return }
+  slot = @open_slot()
+  due = take_due(edit @pacer, edit @log, slot, Rig.read_flow_meter())
   @rack.record_missed(due)
 }
 
-// Returns how many samples have fallen due. None do between storms.
-fn Sampler.take_due(edit self, slot: Slot, metered: Liters) -> Size {
-  if @watch is not none and not @log.is_under_way() { return 0 }
-  due = @pacer.take_due(slot, metered)
-  if @log.is_under_way() { @log.record_flow(metered, due, slot) }
+// Whether it's waiting for a storm. No samples fall due then.
+fn Sampler.is_waiting(self) -> Bool { @watch is not none and not @log.is_under_way() }
+
+// Returns how many samples have fallen due for that bottle, and brings any storm up to date.
+fn take_due(edit pacer: Pacer, edit log: StormLog, slot: Slot, metered: Liters) -> Size {
+  due = pacer.take_due(slot, metered)
+  if log.is_under_way() { log.record_flow(metered, due, slot) }
   due
 }
 
@@ -275,4 +398,40 @@ spec fn samples_due(bottle: rack.Bottle) -> Int { bottle.good + bottle.interrupt
 spec fn is_battery_low(hose: HoseMeters, dose_ml: DoseMl) -> Bool {
   last Rig.read_battery() returned charge
     and charge < Recipe { hose, dose_ml }.max_charge() + rig.max_sleep_charge
+}
+
+spec fn has_begun(was: Sampler, now: Sampler) -> Bool { now.log.count > was.log.count }
+
+spec fn has_ended(was: Sampler, now: Sampler) -> Bool {
+  was.log.is_under_way() and not now.log.is_under_way()
+}
+
+spec fn saw_start(sampler: Sampler) -> Bool {
+  sampler.watch is some(watching)
+    and last Rig.read_flow() returned flow
+    and flow >= watching.trigger.start
+}
+
+// A storm that was under way keeps its beginning, and is brought up to the flow meter and the last
+// bottle that was given a sample. The others are left alone.
+spec fn is_logged(was: Sampler, now: Sampler) -> Bool {
+  every at in 0..was.log.count {
+    (earlier, later) = (was.log.storms[at], now.log.storms[at])
+    if at == was.log.count - 1 and was.log.is_under_way() and was.status is :sampling {
+      last Rig.read_flow_meter() returned metered
+        and later == Storm {
+          ..earlier,
+          ended: later.ended,
+          covered_m3: later.covered_m3,
+          metered_to: max(earlier.metered_to, metered),
+          last_slot: if now.pacer.counted > was.pacer.counted {
+            was.rack.closed
+          } else {
+            earlier.last_slot
+          },
+        }
+    } else {
+      later == earlier
+    }
+  }
 }

@@ -26,6 +26,8 @@ pub fn StormLog.all(self) -> [Storm] { @storms[..@count] }
 
 pub fn StormLog.is_under_way(self) -> Bool { @count > 0 and @storms[@count - 1].ended is none }
 
+pub spec fn StormLog.latest(self) -> Storm { @all().last() else Storm {} }
+
 pub fn StormLog.is_flush(self, slot: Slot) -> Bool { @all().any(storm => storm.flush_slot == slot) }
 
 pub fn StormLog.begin(edit self, minute: Size, flush_slot: Slot, metered: Liters) {
