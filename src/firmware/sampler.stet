@@ -292,6 +292,8 @@ pub fn Sampler.wake(edit self) -> Sample? {
 
   begins = creek == :high and not @log.is_under_way()
   ends = creek == :settled and @log.is_under_way()
+  if due == 0 and not begins and not ends { return none }
+
   if begins {
     @log.begin(minute, slot, metered)
     @pacer.restart(metered)
@@ -312,6 +314,7 @@ pub fn Sampler.wake(edit self) -> Sample? {
     sample = Sample { minute, slot, dose, skipped }
   }
 
+  // Every sample that was counted has now been recorded.
   prove samples_due(@rack.bottles[slot]) - samples_due(old @rack.bottles[slot])
     == if begins { 1 } else { due }
   prove begins or @pacer.counted - old @pacer.counted == due * (old @pacer).interval_liters(slot)
