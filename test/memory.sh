@@ -42,5 +42,8 @@ expect_no_growth 'A long file' "$kb"
 kb=$(cat long.csv | peak_kb 0 $options)
 expect_no_growth 'A long pipe' "$kb"
 
+kb=$(peak_kb 0 long.csv $options --start 1)
+expect_no_growth 'A long storm' "$kb"
+
 kb=$(head -c 50000000 /dev/zero | peak_kb 2 $options)
 expect_no_growth 'An endless line' "$kb"

@@ -25,3 +25,14 @@ awk 'BEGIN { for (minute = 0; minute <= 2000000; minute++) print minute ",1" }' 
   "$PROGRAM" --interval 600 --dose 900 --leaves 0 > out
 expect_line 'The bottles ran out at 11:20.'
 expect_line 'Flow: 120000000 m3 in all, 40800 m3 of it covered by good doses.'
+
+# One storm that lasts the whole century, but for its first minute.
+printf '0,1\n52596000,1\n' |
+  "$PROGRAM" --start 1 --hold 10080 --interval 1000000000 --battery 1000000 --leaves 0 > out
+expect_line '    1   0:01      -      1-2  3155759940  3000000000'
+
+# The highest flow, every other minute for four years. Each storm takes one bottle, for its flush.
+awk 'BEGIN { for (minute = 0; minute <= 2000000; minute++) print minute "," minute % 2 * 100000 }' |
+  "$PROGRAM" --start 100000 --hold 0 --interval 1000000000 --leaves 0 > out
+expect_line '   23   0:45   0:46       23  3000000           0'
+expect_line 'The bottles ran out at 0:47.'

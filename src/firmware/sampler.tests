@@ -132,3 +132,15 @@ test "a storm that ends in the last bottle runs the bottles out, whether it fill
   expect sampler.status == :bottles_full(2215) and sampler.log.all()[22].ended == 2215
   expect sampler.rack.bottles[23].good == 1 and Rig.power_down.calls.size == 1
 }
+
+test "a storm's end runs the bottles out even at a wake that takes no sample" {
+  var sampler = Sampler(stormy), machine = Machine(8)
+  for storm in 0..23 {
+    _ = sampler.wake_at(edit machine, minute: 100 * storm, flow: 2.0, m3: 0)
+    m3 = if storm == 22 { 160 } else { 0 }
+    _ = sampler.wake_at(edit machine, minute: 100 * storm + 5, flow: 0.0, m3)
+    expect sampler.wake_at(edit machine, minute: 100 * storm + 15, flow: 0.0, m3: 0) is none
+  }
+
+  expect sampler.status == :bottles_full(2215) and sampler.log.all()[22].ended == 2215
+}
