@@ -56,7 +56,7 @@
   each milliliter is also called interrupted.
 - Water that comes too late to measure isn't poured, and the sample is missed. That starts between
   7.7 and 9.1 m of lift: at about 9 m on a fresh battery, and under 8 m on one that's nearly flat.
-- The sampler powers down for good when its bottles are full, or when the battery might not last
+- The sampler powers down for good when its bottles run out, or when the battery might not last
   through the worst possible sample, which is about 210 mAh with the default settings.
 - The creek rises by half the square root of its flow, in meters, and holds its level during a
   sample. It always covers the strainer, and a flood that reaches the sampler only brings the lift
