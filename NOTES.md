@@ -1,9 +1,12 @@
 # Notes
 
 ## Open questions about the spec
-- **Has a storm ended if its last wake also uses up the last bottle?** We say yes, and list that
-  minute under Ended, since only a low battery keeps a wake from ending a storm. It could be read as
-  a sampler that stopped during the storm, and listed as `-`.
+- **What if `--flush` doesn't fit its bottle?** The ticket allows up to 10000 mL and doesn't mention
+  `--bottle`, but rules 2 and 5 forbid an overflow. We refuse more than nine tenths of `--bottle`
+  with exit code 2, as we do for `--dose`. Pouring less would break rule 5 too.
+- **Which sample does the battery's reserve have to cover?** We say the next one: a first flush
+  between storms, and an ordinary dose during one. So a large `--flush` stops a waiting sampler
+  sooner, but its reserve never cuts a storm short. It could be read as always the larger of the two.
 
 ## Rules that must always hold
 1. The arm never moves while water is being delivered.
@@ -12,7 +15,8 @@
 4. Every dose is recorded once, against the bottle that it went into, and every other sample that
    falls due before the sampler stops is recorded as missed.
 5. A good dose is within 3% plus 2 mL of the size that I asked for, whatever the lift and the
-   battery, and no bottle overflows.
+   battery, and no bottle overflows. That size is `--flush` for a first flush, and `--dose` for every
+   other dose.
 6. The interval doubles as bottles run short, and never changes within a bottle.
 7. The pump is never left running, the battery never dies in the middle of a sample, and a long
    record takes no more memory than a short one.
@@ -38,13 +42,16 @@
   Seeing the flow costs no charge.
 - The flow, `--start` and `--stop` are rounded to the nearest liter a second, with halves up. The
   options' ranges, and that `--stop` is no more than `--start`, are checked before rounding.
-- A storm's first flush is an ordinary sample. Its bottle is closed even if it was interrupted or
-  missed, and it covers no flow.
+- A storm's first flush is an ordinary sample but for its size, which is `--flush`, or else
+  `--dose`. Its bottle is closed even if it was interrupted or missed, and it covers no flow.
+- `--flush` needs `--start`. It's a whole number from 50 to 10000, and no more than nine tenths of
+  `--bottle`.
 - A storm's intervals count from the flow meter's reading at the wake that begins it. A sample
   that's due at the wake that ends it is still taken, and a part interval is dropped. Between
   storms, no sample falls due or is missed.
 - When a storm ends, the open bottle is closed if it has any dose or missed sample. Closing the last
   bottle means that the bottles ran out at that minute.
+- If the wake that ends a storm also uses up the last bottle, that minute is listed under Ended.
 - A storm's flow goes by the flow meter, which reads whole liters. It's listed to the nearest m³,
   with halves up.
 - If several samples fall due before the sampler can take one, it takes one and counts the rest as
@@ -57,7 +64,8 @@
 - Water that comes too late to measure isn't poured, and the sample is missed. That starts between
   7.7 and 9.1 m of lift: at about 9 m on a fresh battery, and under 8 m on one that's nearly flat.
 - The sampler powers down for good when its bottles run out, or when the battery might not last
-  through the worst possible sample, which is about 210 mAh with the default settings.
+  through its next sample at its worst. That's about 210 mAh with the default settings, and 7 mAh
+  more for each 100 mL. Between storms, the next sample is a first flush.
 - The creek rises by half the square root of its flow, in meters, and holds its level during a
   sample. It always covers the strainer, and a flood that reaches the sampler only brings the lift
   to 0.
