@@ -44,11 +44,7 @@ fn bottle_row(station: Station, slot: Slot, bottle: Bottle) -> List<Text> {
     "{slot + 1}",
     bottle.dosed.map(minutes => clock(minutes.first)) else "-",
     bottle.dosed.map(minutes => clock(minutes.last)) else "-",
-    if station.sampler.log.is_flush(slot) {
-      "flush"
-    } else {
-      "{station.sampler.pacer.interval_m3(slot)}"
-    },
+    if bottle.is_flush { "flush" } else { "{station.sampler.pacer.interval_m3(slot)}" },
     "{bottle.good}",
     "{bottle.interrupted}",
     "{bottle.missed}",
@@ -105,7 +101,7 @@ fn ending(station: Station) -> Text {
 fn sampled_m3(station: Station) -> Int {
   var total = 0
   for slot, bottle in station.sampler.rack.bottles {
-    if station.sampler.log.is_flush(slot) { continue }
+    if bottle.is_flush { continue }
     total += bottle.good * station.sampler.pacer.interval_m3(slot)
   }
 

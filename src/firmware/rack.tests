@@ -5,7 +5,7 @@ fn good(ml: Size) -> Dose {
 fn interrupted(ml: Size) -> Dose { Dose { ..good(ml), is_good: false } }
 
 test "an interrupted dose takes the room of a whole one, and a missed one takes none" {
-  var rack = Rack(1000, 300)
+  var rack = Rack(1000, 300, flush_ml: 750)
   rack.record_missed(2)
   rack.record_dose(good(300), minute: 10)
   rack.record_dose(interrupted(0), minute: 25)
@@ -31,7 +31,7 @@ test "every bottle takes as many doses as fit under its fill line" {
     (111, 50, 1),
     (20_000, 50, 360),
   )
-  var rack = Rack(capacity_ml, dose_ml), minute = 0
+  var rack = Rack(capacity_ml, dose_ml, flush_ml: 50), minute = 0
   while rack.open_slot() is not none {
     rack.record_dose(good(dose_ml), minute)
     minute += 1
@@ -41,7 +41,7 @@ test "every bottle takes as many doses as fit under its fill line" {
 }
 
 test "a bottle can be closed early if it has a dose or a missed sample, and not if it's unused" {
-  var rack = Rack(1000, 300)
+  var rack = Rack(1000, 300, flush_ml: 750)
   rack.record_missed(0)
   rack.close_if_used()
   expect rack.open_slot() == 0
@@ -54,4 +54,20 @@ test "a bottle can be closed early if it has a dose or a missed sample, and not 
   rack.record_missed(1)
   rack.close_if_used()
   expect rack.open_slot() == 2
+}
+
+test "a first flush has its own size and its own bottle, which is closed however it went" {
+  (dose, expected) = each<(Dose?, Bottle)>(
+    (good(750), Bottle { good: 1, estimated_ml: 750 }),
+    (interrupted(400), Bottle { interrupted: 1, estimated_ml: 400 }),
+    (none, Bottle { missed: 1 }),
+  )
+  var rack = Rack(1000, 300, flush_ml: 750)
+  rack.record_flush(dose, minute: 10)
+  dosed = dose.map(_ => Minutes { first: 10, last: 10 })
+  expect rack.bottles[0] == Bottle { ..expected, dosed, is_flush: true }
+  expect rack.open_slot() == 1
+
+  for minute in 11..=13 { rack.record_dose(good(300), minute) }
+  expect rack.open_slot() == 2 and not rack.bottles[1].is_flush
 }

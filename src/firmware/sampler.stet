@@ -53,6 +53,7 @@ pub type Sampler {
 
   claim every at in 0..@log.count {
     @log.storms[at].flush_slot < @rack.closed
+      and @rack.bottles[@log.storms[at].flush_slot].is_flush
       and samples_due(@rack.bottles[@log.storms[at].flush_slot]) == 1
   }
 
@@ -71,7 +72,7 @@ pub type Sampler {
 pub fn Sampler.new(settings: Settings) -> Sampler {
   Sampler {
     hose: settings.hose,
-    rack: Rack(settings.capacity_ml, settings.dose_ml),
+    rack: Rack(settings.capacity_ml, settings.dose_ml, flush_ml: settings.dose_ml),
     pacer: Pacer(settings.interval_m3),
     watch: settings.trigger.map(trigger => Watch(trigger)),
   }
@@ -236,6 +237,13 @@ pub fn Sampler.wake(edit self) -> Sample? {
     }
   }
 
+  // Only a first flush marks its bottle as one, so no other dose is held to that size.
+  claim every slot in 0..bottle_count {
+    @rack.bottles[slot].is_flush
+      == ((old @rack.bottles[slot].is_flush)
+        or (slot == old @rack.closed and has_begun(old self, self)))
+  }
+
   // **Each of a bottle's own intervals gives it one dose or one missed sample,** and every whole
   // interval that the meter showed is counted, even by the wake that stops the sampler. A first
   // flush isn't one of them, and there are none between storms.
@@ -294,21 +302,20 @@ pub fn Sampler.wake(edit self) -> Sample? {
   ends = creek == :settled and @log.is_under_way()
   if due == 0 and not begins and not ends { return none }
 
+  var sample: Sample? = none
   if begins {
     @log.begin(minute, slot, metered)
     @pacer.restart(metered)
-  }
-
-  var sample: Sample? = none
-  if begins or due > 0 {
     dose = take_sample(recipe, slot)
-    skipped = if begins { 0 } else { due - 1 }
+    @rack.record_flush(dose, minute)
+    sample = Sample { minute, slot, dose, skipped: 0 }
+  } else if due > 0 {
+    dose = take_sample(recipe, slot)
+    skipped = due - 1
     @rack.record_missed(if dose is none { skipped + 1 } else { skipped })
     if dose is some(poured) {
       @rack.record_dose(poured, minute)
-      if poured.is_good and @log.is_under_way() and not begins {
-        @log.record_covered(@pacer.interval_m3(slot))
-      }
+      if poured.is_good and @log.is_under_way() { @log.record_covered(@pacer.interval_m3(slot)) }
     }
 
     sample = Sample { minute, slot, dose, skipped }
@@ -319,8 +326,11 @@ pub fn Sampler.wake(edit self) -> Sample? {
     == if begins { 1 } else { due }
   prove begins or @pacer.counted - old @pacer.counted == due * (old @pacer).interval_liters(slot)
 
-  if ends { @log.end(minute) }
-  if begins or ends { @rack.close_if_used() }
+  if ends {
+    @log.end(minute)
+    @rack.close_if_used()
+  }
+
   if @rack.open_slot() is none { @stop(:bottles_full(minute)) }
   sample
 }

@@ -28,8 +28,6 @@ pub fn StormLog.is_under_way(self) -> Bool { @count > 0 and @storms[@count - 1].
 
 pub spec fn StormLog.latest(self) -> Storm { @all().last() else Storm {} }
 
-pub fn StormLog.is_flush(self, slot: Slot) -> Bool { @all().any(storm => storm.flush_slot == slot) }
-
 pub fn StormLog.begin(edit self, minute: Size, flush_slot: Slot, metered: Liters) {
   require not @is_under_way(), @count < bottle_count
 
