@@ -13,8 +13,9 @@ pub data Settings {
   capacity_ml: BottleMl,
   dose_ml: DoseMl,
   interval_m3: IntervalM3,
+  flush_ml: DoseMl? = none,  // With none, a first flush is the size of any other dose.
   trigger: Trigger? = none,  // With none, it samples all the time and knows of no storms.
-} where dose_ml <= rack.fill_line_ml(capacity_ml)
+} where max(dose_ml, flush_ml else dose_ml) <= rack.fill_line_ml(capacity_ml)
 
 pub type Status = sampling | bottles_full(minute: Size) | battery_low(minute: Size)
 
@@ -72,7 +73,7 @@ pub type Sampler {
 pub fn Sampler.new(settings: Settings) -> Sampler {
   Sampler {
     hose: settings.hose,
-    rack: Rack(settings.capacity_ml, settings.dose_ml, flush_ml: settings.dose_ml),
+    rack: Rack(settings.capacity_ml, settings.dose_ml, settings.flush_ml else settings.dose_ml),
     pacer: Pacer(settings.interval_m3),
     watch: settings.trigger.map(trigger => Watch(trigger)),
   }
@@ -99,17 +100,24 @@ pub fn Sampler.wake(edit self) -> Sample? {
   // Only these turn the pump, so no water is drawn that the claims here don't see.
   claim never uses Rig.next_pulse except [cycle.purge, cycle.await_water, cycle.pour]
 
-  // Water is only drawn while the arm is over a bottle that has room for a whole dose.
+  // Water is only drawn while the arm is over a bottle that has room for all of it.
   claim before Rig.set_pump(mode) {
     if mode == :forward {
       last Rig.move_arm(slot) returned _
         and slot == old @rack.closed
-        and ((old @rack.bottles[slot]).doses() + 1) * old @rack.dose_ml <= old @rack.capacity_ml
+        and (old @rack.bottles[slot]).doses() * old @rack.dose_ml + next_ml(old self)
+          <= old @rack.capacity_ml
     }
   }
 
   claim before take_sample(recipe, _) {
-    recipe.dose_ml == old @rack.dose_ml and recipe.hose == old @hose
+    recipe.dose_ml == next_ml(old self) and recipe.hose == old @hose
+  }
+
+  // **A good first flush is measured to its own size, and any other good dose to the usual one.**
+  claim if result is some(sample) and sample.dose is some(dose) {
+    size_ml = if has_begun(old self, self) { old @rack.flush_ml } else { old @rack.dose_ml }
+    dose.estimated_ml <= size_ml and dose.is_good == (dose.estimated_ml == size_ml)
   }
 
   // **No sample is started that the battery might not finish,** with enough left to wake again.
@@ -119,7 +127,7 @@ pub fn Sampler.wake(edit self) -> Sample? {
 
   // It stops only for a low battery or a full rack, and then powers down for good.
   claim if old @status is :sampling {
-    (@status is :battery_low(_)) == is_battery_low(old @hose, old @rack.dose_ml)
+    (@status is :battery_low(_)) == is_battery_low(old @hose, next_ml(old self))
       and (@status is :bottles_full(_)) == (@rack.closed == bottle_count)
       and (@status is not :sampling) == (Rig.power_down called)
   } else {
@@ -285,7 +293,7 @@ pub fn Sampler.wake(edit self) -> Sample? {
   slot = @open_slot()
   metered = Rig.read_flow_meter()
   due = if @is_waiting() { 0 } else { take_due(edit @pacer, edit @log, slot, metered) }
-  recipe = Recipe { hose: @hose, dose_ml: @rack.dose_ml }
+  recipe = @next_recipe()
   if Rig.read_battery() < recipe.max_charge() + rig.max_sleep_charge {
     @rack.record_missed(due)
     @stop(:battery_low(minute))
@@ -375,6 +383,11 @@ pub fn Sampler.close_record(edit self) {
 // Whether it's waiting for a storm. No samples fall due then.
 fn Sampler.is_waiting(self) -> Bool { @watch is not none and not @log.is_under_way() }
 
+// Between storms, the only sample that can come next is a first flush.
+fn Sampler.next_recipe(self) -> Recipe {
+  Recipe { hose: @hose, dose_ml: if @is_waiting() { @rack.flush_ml } else { @rack.dose_ml } }
+}
+
 // Returns how many samples have fallen due for that bottle, and brings any storm up to date.
 fn take_due(edit pacer: Pacer, edit log: StormLog, slot: Slot, metered: Liters) -> Size {
   due = pacer.take_due(slot, metered)
@@ -407,6 +420,15 @@ spec fn dosed_ml(slot: Int) -> Int {
 }
 
 spec fn samples_due(bottle: rack.Bottle) -> Int { bottle.good + bottle.interrupted + bottle.missed }
+
+// The size of the next sample, for claims, so that they don't share a slip in `next_recipe`.
+spec fn next_ml(sampler: Sampler) -> DoseMl {
+  if sampler.watch is none or sampler.log.is_under_way() {
+    sampler.rack.dose_ml
+  } else {
+    sampler.rack.flush_ml
+  }
+}
 
 spec fn is_battery_low(hose: HoseMeters, dose_ml: DoseMl) -> Bool {
   last Rig.read_battery() returned charge

@@ -144,3 +144,47 @@ test "a storm's end runs the bottles out even at a wake that takes no sample" {
 
   expect sampler.status == :bottles_full(2215) and sampler.log.all()[22].ended == 2215
 }
+
+test "each storm's first flush has its own size, and every other dose keeps the usual one" {
+  flush_ml = each(50, 900)
+  var sampler = Sampler(Settings { ..stormy, flush_ml }), machine = Machine(8)
+  for start in [0, 100] {
+    _ = sampler.wake_at(edit machine, minute: start, flow: 2.0, m3: 0)
+    _ = sampler.wake_at(edit machine, minute: start + 5, flow: 0.0, m3: 10)
+    _ = sampler.wake_at(edit machine, minute: start + 15, flow: 0.0, m3: 10)
+  }
+
+  for slot, ml in [flush_ml, 800, flush_ml, 800, 0] {
+    expect sampler.rack.bottles[slot].estimated_ml == ml
+    expect (machine.poured_ml[slot] - F64(ml)).abs() <= 2.0
+  }
+}
+
+// At its worst, a sample of 400 mL takes 224 mAh, and one of 10 liters takes 896.
+const large_flush = Settings { ..stormy, capacity_ml: 20_000, flush_ml: 10_000 }
+
+test "a first flush isn't started on a battery that only has enough for a dose" {
+  var sampler = Sampler(large_flush), machine = Machine(8, battery_mah: 250)
+  machine.set_lift(8.0)
+  expect sampler.wake_at(edit machine, minute: 1, flow: 2.0, m3: 0) is none
+  expect sampler.status == :battery_low(1) and Rig.set_pump never called
+}
+
+test "a storm is sampled to its end on a battery that's too low for another first flush" {
+  var sampler = Sampler(large_flush), machine = Machine(8, battery_mah: 900)
+  expect sampler.wake_at(edit machine, minute: 1, flow: 2.0, m3: 0)?.dose?.is_good == true
+  expect sampler.wake_at(edit machine, minute: 10, flow: 0.0, m3: 10)?.dose?.is_good == true
+  expect sampler.wake_at(edit machine, minute: 20, flow: 0.0, m3: 10)?.dose?.is_good == true
+  expect sampler.log.all()[0].ended == 20 and sampler.status == :sampling
+
+  expect sampler.wake_at(edit machine, minute: 25, flow: 0.0, m3: 0) is none
+  expect sampler.status == :battery_low(25)
+}
+
+test "a small first flush is taken on a battery that's too low for a dose" {
+  var sampler = Sampler(Settings { ..large_flush, dose_ml: 10_000, flush_ml: 400 })
+  var machine = Machine(8, battery_mah: 300)
+  expect sampler.wake_at(edit machine, minute: 1, flow: 2.0, m3: 0)?.dose?.estimated_ml == 400
+  expect sampler.wake_at(edit machine, minute: 5, flow: 2.0, m3: 10) is none
+  expect sampler.status == :battery_low(5)
+}
