@@ -17,8 +17,8 @@ import ./simulation/station { Height, Site, Station }
 // Nothing can get around the claims on `wake` by driving the hardware itself.
 claim never uses Rig except [sampler.Sampler.wake, Rig.read_flow_meter]
 
-// **The sampler works with the user's own bottle, dose, hose, interval and storm levels,** at every
-// wake.
+// **The sampler works with the user's own bottle, dose, flush, hose, interval and storm levels,**
+// at every wake.
 claim before sampler.Sampler.wake(woken) {
   any cli.read<Options>(_, _, _, _, _) returned options { is_set_up_for(woken, options) }
 }
@@ -39,6 +39,7 @@ data Options {
   stop: Level?,                 // a storm ends below this flow, or else below --start
   hold: HoldMinutes?,           // how long the flow has to stay that low, or else 60
   dose: DoseMl = 200,           // size of a dose
+  flush: DoseMl?,               // size of each storm's first flush, or else --dose
   bottle: BottleMl = 1000,      // capacity of each of the 24 bottles
   hose: HoseMeters = 8,         // length of the hose
   height: Height = 5.0,         // the sampler's height above the creek at no flow
@@ -51,6 +52,8 @@ data Options {
     height <= F64(hose), "--hose is too short to reach down --height",
     stop is none or start is not none, "--stop needs --start",
     hold is none or start is not none, "--hold needs --start",
+    flush is none or start is not none, "--flush needs --start",
+    (flush else dose) <= rack.fill_line_ml(bottle), "--flush is more than nine tenths of --bottle",
     not (start is some(high) and stop is some(low) and low > high), "--stop is more than --start"
 
 Options is cli.Cli {
@@ -60,6 +63,7 @@ Options is cli.Cli {
   stop as "--stop FLOW",
   hold as "--hold MINUTES",
   dose as "--dose ML",
+  flush as "--flush ML",
   bottle as "--bottle ML",
   hose as "--hose METERS",
   height as "--height METERS",
@@ -76,6 +80,7 @@ type Failure =
 spec fn is_set_up_for(firmware: sampler.Sampler, options: Options) -> Bool {
   firmware.rack.capacity_ml == options.bottle
     and firmware.rack.dose_ml == options.dose
+    and firmware.rack.flush_ml == (options.flush else options.dose)
     and firmware.hose == options.hose
     and firmware.pacer.first_interval_m3 == options.interval
     and if options.start is some(start) {
@@ -104,6 +109,7 @@ fn set_up(options: Options) -> Station {
       capacity_ml: options.bottle,
       dose_ml: options.dose,
       interval_m3: options.interval,
+      flush_ml: options.flush,
       trigger: trigger(options),
     },
     Site {

@@ -560,6 +560,236 @@ test "--verbose prints a storm's end after the sample at that wake" with scenari
   })
 }
 
+test "a first flush may be larger than a dose" with scenarios {
+  input = "0,0.2\n10,0.2\n20,6\n40,6\n50,0.2\n70,0.2\n"
+  options = "--start 1 --hold 10 --flush 750 --verbose --leaves 0"
+  with_tool(() => {
+    expect printed(options, input) == """
+      0:12 storm 1 began
+      0:12 bottle 1: good, 750 mL in 91.1 turns at a lift of 4.4 m
+      0:18 bottle 2: good, 200 mL in 23.8 turns at a lift of 3.9 m
+      0:21 bottle 2: good, 200 mL in 23.6 turns at a lift of 3.8 m
+      0:24 bottle 2: good, 200 mL in 23.6 turns at a lift of 3.8 m
+      0:27 bottle 2: good, 200 mL in 23.6 turns at a lift of 3.8 m
+      0:29 bottle 3: good, 200 mL in 23.6 turns at a lift of 3.8 m
+      0:32 bottle 3: good, 200 mL in 23.6 turns at a lift of 3.8 m
+      0:35 bottle 3: good, 200 mL in 23.6 turns at a lift of 3.8 m
+      0:38 bottle 3: good, 200 mL in 23.6 turns at a lift of 3.8 m
+      0:41 bottle 4: good, 200 mL in 23.7 turns at a lift of 3.8 m
+      0:44 bottle 4: good, 200 mL in 24.2 turns at a lift of 4.0 m
+      0:59 storm 1 ended
+      Bottle  First  Last  Every m3  Good  Interrupted  Missed  Estimated mL  Actual mL
+           1   0:12  0:12     flush     1            0       0           750        748
+           2   0:18  0:27      1000     4            0       0           800        800
+           3   0:29  0:38      1000     4            0       0           800        800
+           4   0:41  0:44      1000     2            0       0           400        398
+
+      Storm  Began  Ended  Bottles  Flow m3  Covered m3
+          1   0:12   0:59      1-4    10934       10000
+
+      The record ended with 20 of the bottles still open.
+      Flow: 11280 m3 in all, 10000 m3 of it covered by good doses.
+      Battery: 324 of 7000 mAh used.
+
+      """
+  })
+}
+
+test "every storm's first flush has the size of --flush" with scenarios {
+  input = "0,0.1\n5,4\n25,4\n30,0.1\n100,0.1\n110,9\n125,9\n"
+  options = "--start 2 --hold 20 --flush 500 --dose 150 --leaves 0"
+  with_tool(() => {
+    expect printed(options, input) == """
+      Bottle  First  Last  Every m3  Good  Interrupted  Missed  Estimated mL  Actual mL
+           1   0:03  0:03     flush     1            0       0           500        499
+           2   0:08  0:25      1000     5            0       0           750        747
+           3   1:43  1:43     flush     1            0       0           500        500
+           4   1:47  1:57      1000     6            0       0           900        896
+           5   1:59  2:04      1000     4            0       0           600        596
+
+      Storm  Began  Ended  Bottles  Flow m3  Covered m3
+          1   0:03   0:48      1-2     5909        5000
+          2   1:43      -      3-5    10572       10000
+
+      The record ended with 20 of the bottles still open.
+      Flow: 17280 m3 in all, 15000 m3 of it covered by good doses.
+      Battery: 484 of 7000 mAh used.
+
+      """
+  })
+}
+
+test "a first flush may be smaller than a dose" with scenarios {
+  input = "0,0.2\n10,0.2\n20,6\n40,6\n50,0.2\n70,0.2\n"
+  options = "--start 1 --hold 10 --flush 50 --dose 400 --leaves 0"
+  with_tool(() => {
+    expect printed(options, input) == """
+      Bottle  First  Last  Every m3  Good  Interrupted  Missed  Estimated mL  Actual mL
+           1   0:12  0:12     flush     1            0       0            50         50
+           2   0:18  0:21      1000     2            0       0           800        799
+           3   0:24  0:27      1000     2            0       0           800        800
+           4   0:29  0:32      1000     2            0       0           800        800
+           5   0:35  0:38      1000     2            0       0           800        799
+           6   0:41  0:44      1000     2            0       0           800        799
+
+      Storm  Began  Ended  Bottles  Flow m3  Covered m3
+          1   0:12   0:59      1-6    10934       10000
+
+      The record ended with 18 of the bottles still open.
+      Flow: 11280 m3 in all, 10000 m3 of it covered by good doses.
+      Battery: 341 of 7000 mAh used.
+
+      """
+  })
+}
+
+test "samples that fall due during a long first flush are missed as usual" with scenarios {
+  input = "0,10\n8,10\n"
+  options = "--start 5 --interval 600 --bottle 10000 --flush 5000 --verbose --leaves 0"
+  with_tool(() => {
+    expect printed(options, input) == """
+      0:01 storm 1 began
+      0:01 bottle 1: good, 5000 mL in 545.5 turns at a lift of 3.4 m
+      0:04 bottle 2: good, 200 mL in 22.7 turns at a lift of 3.4 m (2 more missed, too close together)
+      0:05 bottle 2: good, 200 mL in 22.7 turns at a lift of 3.4 m
+      0:06 bottle 2: good, 200 mL in 22.8 turns at a lift of 3.4 m
+      0:07 bottle 2: good, 200 mL in 22.8 turns at a lift of 3.4 m
+      0:08 bottle 2: good, 200 mL in 22.8 turns at a lift of 3.4 m
+      Bottle  First  Last  Every m3  Good  Interrupted  Missed  Estimated mL  Actual mL
+           1   0:01  0:01     flush     1            0       0          5000       4992
+           2   0:04  0:08       600     5            0       2          1000        999
+
+      Storm  Began  Ended  Bottles  Flow m3  Covered m3
+          1   0:01      -      1-2     4200        3000
+
+      The record ended with 23 of the bottles still open.
+      Flow: 4800 m3 in all, 3000 m3 of it covered by good doses.
+      Battery: 232 of 7000 mAh used.
+
+      """
+  })
+}
+
+test "a missed first flush still closes its bottle, and the next dose is the usual size"
+    with scenarios {
+  input = "0,1\n3,1\n4,25\n9,25\n"
+  options = "--start 1 --hose 12 --height 10.5 --interval 3000 --flush 600 --verbose --leaves 0"
+  with_tool(() => {
+    expect printed(options, input) == """
+      0:01 storm 1 began
+      0:01 bottle 1: missed, no water drawn
+      0:06 bottle 2: good, 200 mL in 41.3 turns at a lift of 8.0 m
+      0:08 bottle 2: good, 200 mL in 41.3 turns at a lift of 8.0 m
+      Bottle  First  Last  Every m3  Good  Interrupted  Missed  Estimated mL  Actual mL
+           1      -     -     flush     0            0       1             0          0
+           2   0:06  0:08      3000     2            0       0           400        400
+
+      Storm  Began  Ended  Bottles  Flow m3  Covered m3
+          1   0:01      -      1-2     8400        6000
+
+      The record ended with 23 of the bottles still open.
+      Flow: 8460 m3 in all, 6000 m3 of it covered by good doses.
+      Battery: 187 of 7000 mAh used.
+
+      """
+  })
+}
+
+test "a storm that ends as the bottles run out is listed as ended" with scenarios {
+  var input = "0,0\n"
+  for at in 0..110 by 5 { input += "{at + 1},2\n{at + 2},0\n{at + 5},0\n" }
+  input += "111,2\n130,2\n131,0\n140,0\n"
+  options = "--start 1 --hold 0 --interval 100 --flush 300 --leaves 0"
+  with_tool(() => {
+    expect printed(options, input) == """
+      Bottle  First  Last  Every m3  Good  Interrupted  Missed  Estimated mL  Actual mL
+           1   0:01  0:01     flush     1            0       0           300        299
+           2   0:06  0:06     flush     1            0       0           300        299
+           3   0:11  0:11     flush     1            0       0           300        301
+           4   0:16  0:16     flush     1            0       0           300        300
+           5   0:21  0:21     flush     1            0       0           300        300
+           6   0:26  0:26     flush     1            0       0           300        300
+           7   0:31  0:31     flush     1            0       0           300        300
+           8   0:36  0:36     flush     1            0       0           300        300
+           9   0:41  0:41     flush     1            0       0           300        300
+          10   0:46  0:46     flush     1            0       0           300        299
+          11   0:51  0:51     flush     1            0       0           300        299
+          12   0:56  0:56     flush     1            0       0           300        299
+          13   1:01  1:01     flush     1            0       0           300        299
+          14   1:06  1:06     flush     1            0       0           300        299
+          15   1:11  1:11     flush     1            0       0           300        300
+          16   1:16  1:16     flush     1            0       0           300        300
+          17   1:21  1:21     flush     1            0       0           300        300
+          18   1:26  1:26     flush     1            0       0           300        300
+          19   1:31  1:31     flush     1            0       0           300        300
+          20   1:36  1:36     flush     1            0       0           300        299
+          21   1:41  1:41     flush     1            0       0           300        299
+          22   1:46  1:46     flush     1            0       0           300        299
+          23   1:51  1:51     flush     1            0       0           300        299
+          24   2:05  2:05      1600     1            0       0           200        199
+
+      Storm  Began  Ended  Bottles  Flow m3  Covered m3
+          1   0:01   0:02        1       60           0
+          2   0:06   0:07        2       60           0
+          3   0:11   0:12        3       60           0
+          4   0:16   0:17        4       60           0
+          5   0:21   0:22        5       60           0
+          6   0:26   0:27        6       60           0
+          7   0:31   0:32        7       60           0
+          8   0:36   0:37        8       60           0
+          9   0:41   0:42        9       60           0
+         10   0:46   0:47       10       60           0
+         11   0:51   0:52       11       60           0
+         12   0:56   0:57       12       60           0
+         13   1:01   1:02       13       60           0
+         14   1:06   1:07       14       60           0
+         15   1:11   1:12       15       60           0
+         16   1:16   1:17       16       60           0
+         17   1:21   1:22       17       60           0
+         18   1:26   1:27       18       60           0
+         19   1:31   1:32       19       60           0
+         20   1:36   1:37       20       60           0
+         21   1:41   1:42       21       60           0
+         22   1:46   1:47       22       60           0
+         23   1:51   2:11    23-24     2340        1600
+
+      The bottles ran out at 2:11.
+      Flow: 5040 m3 in all, 1600 m3 of it covered by good doses.
+      Battery: 738 of 7000 mAh used.
+
+      """
+  })
+}
+
+test "a wrong --flush is refused by name" with scenarios {
+  with_tool(() => {
+    for (options, message) in [
+      ("--flush 500", "--flush needs --start"),
+      ("--start 1 --flush 49", "--flush must be"),
+      ("--start 1 --flush 10001 --bottle 20000", "--flush must be"),
+      ("--start 1 --flush 200.5", "--flush has to be"),
+      ("--start 1 --flush 901", "--flush is more than nine tenths of --bottle"),
+      ("--start 1 --flush 900 --bottle 999", "--flush is more than nine tenths of --bottle"),
+    ] {
+      result = run_command("steady.csv {options}")
+      expect result.exit_code == 2 and result.stdout == "" and result.stderr.contains(message)
+    }
+  })
+}
+
+test "a first flush may fill nine tenths of its bottle" with scenarios {
+  (bottle, flush) = each((100, 90), (1000, 900), (11_112, 10_000))
+  with_tool(() => {
+    options = "--start 1 --dose 50 --flush {flush} --bottle {bottle} --leaves 0"
+    row = run_command("steady.csv {options}").stdout.lines()[1].words().list()
+    expect row[3..8] == ["flush", "1", "0", "0", "{flush}"] and number(row[8]) < bottle
+  })
+}
+
+test "--help lists --flush" with scenarios {
+  with_tool(() => { expect run_command("--help").stdout.contains("--flush ML") })
+}
+
 type Quarters = Int where 1 <= it <= 4
 type Spell = Int where 1 <= it <= 8
 type ShortHold = Int where 0 <= it <= 6
