@@ -790,10 +790,41 @@ test "--help lists --flush" with scenarios {
   with_tool(() => { expect run_command("--help").stdout.contains("--flush ML") })
 }
 
+type Decimeters = Int where 0 <= it <= 90
+
+// This goes by the printed table alone. The machine also panics if the battery dies.
+test "whatever the two sizes and the battery, each good dose has its own size and fits" (
+  dose: DoseMl,
+  flush: DoseMl,
+  lift: Decimeters,
+  battery: SmallBattery,
+  seed: Int,
+) with scenarios {
+  bottle = (10 * max(max(dose, flush), 90)).ceil_div(9)
+  leaves = each(0, 10)
+  with_tool(() => {
+    settings = "--start 1 --hold 0 --interval 600 --dose {dose} --flush {flush} --bottle {bottle}"
+    site = "--hose 10 --height {lift}e-1 --battery {battery} --leaves {leaves} --seed {seed}"
+    result = run_command("{settings} {site}", input: "0,1\n30,1\n31,0\n59,0\n60,1\n90,1")
+    expect result.exit_code == 0
+
+    for line in result.stdout.lines()[1..=24] {
+      row = line.words().list()
+      (good, interrupted, actual_ml) = (number(row[4]), number(row[5]), number(row[8]))
+      expect actual_ml <= bottle
+      if interrupted > 0 { continue }
+      asked_ml = good * if row[3] == "flush" { flush } else { dose }
+      expect number(row[7]) == asked_ml
+      expect 100 * (actual_ml - asked_ml).abs() <= 3 * asked_ml + 200 * good
+    }
+  })
+}
+
 type Quarters = Int where 1 <= it <= 4
 type Spell = Int where 1 <= it <= 8
 type ShortHold = Int where 0 <= it <= 6
 type DosesPerBottle = Int where 1 <= it <= 3
+type Percent = Int where 0 <= it <= 100
 
 // The flows and the levels are a few quarters of a m³/s, so that they're often equal.
 test "storms and their bottles are just as a plain model has them" (
@@ -802,6 +833,7 @@ test "storms and their bottles are just as a plain model has them" (
   hold: ShortHold,
   hose: HoseMeters,
   doses_per_bottle: DosesPerBottle,
+  flush_share: Percent?,
   interval_m3: ShortInterval,
   leaves: Leaves,
   seed: Int,
@@ -818,14 +850,19 @@ test "storms and their bottles are just as a plain model has them" (
   for minute, flow in flows { input += "{minute},{flow}e-3\n" }
   (start, stop) = (250 * max(levels.0, levels.1), 250 * min(levels.0, levels.1))
   recipe = cycle.Recipe { hose, dose_ml: 100 }
+
+  // Any --flush is between the smallest and the most that fits.
+  flush_ml = flush_share.map(share => 50 + (108 * doses_per_bottle - 50) * share / 100)
+  flush = cycle.Recipe { hose, dose_ml: flush_ml else 100 }
   var model = Model(
-    Plan { recipe, doses_per_bottle, interval_m3, start, stop, hold },
+    Plan { recipe, flush, doses_per_bottle, interval_m3, start, stop, hold },
     machine.Machine(hose, leaves, seed, battery),
   )
   model.play(flows)
 
   with_tool(() => {
-    trigger = "--start {start}e-3 --stop {stop}e-3 --hold {hold}"
+    var trigger = "--start {start}e-3 --stop {stop}e-3 --hold {hold}"
+    if flush_ml is some(ml) { trigger += " --flush {ml}" }
     settings = "--hose {hose} --dose 100 --bottle {120 * doses_per_bottle} --interval {interval_m3}"
     site = "--height 0 --leaves {leaves} --seed {seed} --battery {battery}"
     lines =

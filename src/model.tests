@@ -7,6 +7,7 @@ import ./simulation/machine { Machine }
 // Flows and levels are in liters a second.
 pub data Plan {
   recipe: Recipe,
+  flush: Recipe,
   doses_per_bottle: Int,
   interval_m3: Int,
   start: Int,
@@ -57,7 +58,7 @@ fn Model.count(self, slot: Int, outcome: Outcome) -> Int {
 }
 
 fn Model.sample(edit self, is_flush: Bool) {
-  (recipe, slot) = (@plan.recipe, @slot)
+  (recipe, slot) = (if is_flush { @plan.flush } else { @plan.recipe }, @slot)
   dose = with Rig = edit @machine { take_sample(recipe, slot) }
   outcome: Outcome = if dose is none {
     :missed
@@ -82,8 +83,8 @@ fn Model.has_settled(self, wakes: [(Int, Int)], minute: Int) -> Bool {
 fn Model.wake(edit self, minute: Size, flow: Int) {
   @machine.sleep_until(minute)
   due = @due()
-  if (with Rig = edit @machine { Rig.read_battery() })
-      < @plan.recipe.max_charge() + rig.max_sleep_charge {
+  next = if @is_storm() { @plan.recipe } else { @plan.flush }
+  if (with Rig = edit @machine { Rig.read_battery() }) < next.max_charge() + rig.max_sleep_charge {
     @add(:missed, due)
     @stopped = "The battery was too low for another sample at {clock(minute)}."
     return

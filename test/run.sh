@@ -36,3 +36,10 @@ awk 'BEGIN { for (minute = 0; minute <= 2000000; minute++) print minute "," minu
   "$PROGRAM" --start 100000 --hold 0 --interval 1000000000 --leaves 0 > out
 expect_line '   23   0:45   0:46       23  3000000           0'
 expect_line 'The bottles ran out at 0:47.'
+
+# The same storms through the longest hose, with the largest flush. Each takes several minutes.
+awk 'BEGIN { for (minute = 0; minute <= 2000000; minute++) print minute "," minute % 2 * 100000 }' |
+  "$PROGRAM" --start 100000 --hold 0 --interval 1000000000 --hose 30 --dose 50 --flush 10000 \
+    --bottle 20000 --battery 1000000 --leaves 0 > out
+awk '$4 == "flush" && $5 == 1 && $8 == 10000 && ($9 - $8) ^ 2 <= 302 ^ 2 { rows++ }
+  END { exit rows != 24 }' out || { cat out; exit 1; }
