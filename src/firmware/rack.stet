@@ -98,9 +98,9 @@ pub fn Rack.record_flush(edit self, dose: Dose?, minute: Size) {
   require @closed < bottle_count, not @bottles[@closed].is_used()
   require (dose?.estimated_ml else 0) <= @flush_ml
 
-  var bottle = Bottle { is_flush: true }
+  edit bottle = @bottles[@closed]
+  bottle.is_flush = true
   if dose is some(poured) { bottle.add(poured, minute) } else { bottle.missed = 1 }
-  @bottles[@closed] = bottle
   @closed += 1
 }
 

@@ -291,9 +291,9 @@ pub fn Sampler.wake(edit self) -> Sample? {
   if @status is not :sampling { return none }
   minute = Rig.read_minute()
   slot = @open_slot()
+  recipe = @next_recipe()
   metered = Rig.read_flow_meter()
   due = if @is_waiting() { 0 } else { take_due(edit @pacer, edit @log, slot, metered) }
-  recipe = @next_recipe()
   if Rig.read_battery() < recipe.max_charge() + rig.max_sleep_charge {
     @rack.record_missed(due)
     @stop(:battery_low(minute))
