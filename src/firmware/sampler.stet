@@ -291,9 +291,16 @@ pub fn Sampler.wake(edit self) -> Sample? {
   if @status is not :sampling { return none }
   minute = Rig.read_minute()
   slot = @open_slot()
-  recipe = @next_recipe()
   metered = Rig.read_flow_meter()
-  due = if @is_waiting() { 0 } else { take_due(edit @pacer, edit @log, slot, metered) }
+
+  // Between storms no sample falls due, and the only one that can come is a first flush.
+  (due, dose_ml) = if @is_waiting() {
+    (0, @rack.flush_ml)
+  } else {
+    (take_due(edit @pacer, edit @log, slot, metered), @rack.dose_ml)
+  }
+
+  recipe = Recipe { hose: @hose, dose_ml }
   if Rig.read_battery() < recipe.max_charge() + rig.max_sleep_charge {
     @rack.record_missed(due)
     @stop(:battery_low(minute))
@@ -383,11 +390,6 @@ pub fn Sampler.close_record(edit self) {
 // Whether it's waiting for a storm. No samples fall due then.
 fn Sampler.is_waiting(self) -> Bool { @watch is not none and not @log.is_under_way() }
 
-// Between storms, the only sample that can come next is a first flush.
-fn Sampler.next_recipe(self) -> Recipe {
-  Recipe { hose: @hose, dose_ml: if @is_waiting() { @rack.flush_ml } else { @rack.dose_ml } }
-}
-
 // Returns how many samples have fallen due for that bottle, and brings any storm up to date.
 fn take_due(edit pacer: Pacer, edit log: StormLog, slot: Slot, metered: Liters) -> Size {
   due = pacer.take_due(slot, metered)
@@ -421,7 +423,7 @@ spec fn dosed_ml(slot: Int) -> Int {
 
 spec fn samples_due(bottle: rack.Bottle) -> Int { bottle.good + bottle.interrupted + bottle.missed }
 
-// The size of the next sample, for claims, so that they don't share a slip in `next_recipe`.
+// The size of the next sample, which between storms is a first flush.
 spec fn next_ml(sampler: Sampler) -> DoseMl {
   if sampler.watch is none or sampler.log.is_under_way() {
     sampler.rack.dose_ml
