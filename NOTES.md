@@ -6,7 +6,7 @@
   with exit code 2, as we do for `--dose`. Pouring less would break rule 5 too.
 - **Which sample does the battery's reserve have to cover?** We say the next one: a first flush
   between storms, and an ordinary dose during one. So a large `--flush` stops a waiting sampler
-  sooner, but its reserve never cuts a storm short. It could be read as always the larger of the two.
+  sooner, but its reserve never cuts a storm short. It could be read as always the larger one.
 
 ## Rules that must always hold
 1. The arm never moves while water is being delivered.
@@ -15,8 +15,8 @@
 4. Every dose is recorded once, against the bottle that it went into, and every other sample that
    falls due before the sampler stops is recorded as missed.
 5. A good dose is within 3% plus 2 mL of the size that I asked for, whatever the lift and the
-   battery, and no bottle overflows. That size is `--flush` for a first flush, and `--dose` for every
-   other dose.
+   battery, and no bottle overflows. That size is `--flush` for a first flush, and `--dose` for
+   every other dose.
 6. The interval doubles as bottles run short, and never changes within a bottle.
 7. The pump is never left running, the battery never dies in the middle of a sample, and a long
    record takes no more memory than a short one.

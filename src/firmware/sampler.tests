@@ -160,7 +160,7 @@ test "each storm's first flush has its own size, and every other dose keeps the 
   }
 }
 
-// At its worst, a sample of 400 mL takes 224 mAh, and one of 10 liters takes 896.
+// At its worst, a sample of 400 mL takes 227 mAh, and one of 10 liters takes 899.
 const large_flush = Settings { ..stormy, capacity_ml: 20_000, flush_ml: 10_000 }
 
 test "a first flush isn't started on a battery that only has enough for a dose" {
