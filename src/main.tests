@@ -455,6 +455,7 @@ test "closed bottles stretch the interval, and a flush in the last runs the bott
             9  13:31  14:26       22    10350           0
            10  15:11  16:06       23    10350           0
            11  16:51      -       24        0           0
+        Storm 11 hadn't ended by 16:51, and its flow is counted only that far.
 
         The bottles ran out at 16:51.
         Flow: 126000 m3 in all, 62000 m3 of it covered by good doses.
@@ -475,10 +476,72 @@ test "a storm in which the battery stops the sampler has no end" with scenarios 
 
       Storm  Began  Ended  Bottles  Flow m3  Covered m3
           1   1:00      -      1-3     6300        6000
+      Storm 1 hadn't ended by 1:35, and its flow is counted only that far.
 
       The battery was too low for another sample at 1:35.
       Flow: 98004 m3 in all, 6000 m3 of it covered by good doses.
       Battery: 211 of 420 mAh used.
+
+      """
+  })
+}
+
+// The readings in records/storm.csv, which has two storms with `--start 3`.
+const sample_storm = "0,0.2\n120,0.2\n180,0.5\n240,1.8\n300,5.5\n345,10.5\n375,12\n420,9.5\n480,5.8\n570,3.2\n660,2.4\n720,3.6\n765,4.4\n840,3\n960,1.7\n1200,0.9\n1560,0.5\n2160,0.3\n2880,0.2\n"
+
+test "a storm that outlasts the bottles says how far its flow is counted" with scenarios {
+  options = "--start 3 --dose 750 --leaves 0"
+  with_tool(() => {
+    expect printed(options, sample_storm) == """
+      Bottle  First  Last  Every m3  Good  Interrupted  Missed  Estimated mL  Actual mL
+           1   4:20  4:20     flush     1            0       0           750        748
+           2   4:26  4:26      1000     1            0       0           750        750
+           3   4:30  4:30      1000     1            0       0           750        750
+           4   4:35  4:35      1000     1            0       0           750        750
+           5   4:39  4:39      1000     1            0       0           750        749
+           6   4:43  4:43      1000     1            0       0           750        749
+           7   4:47  4:47      1000     1            0       0           750        748
+           8   4:50  4:50      1000     1            0       0           750        750
+           9   4:53  4:53      1000     1            0       0           750        749
+          10   4:57  4:57      1000     1            0       0           750        747
+          11   5:00  5:00      1000     1            0       0           750        749
+          12   5:03  5:03      1000     1            0       0           750        749
+          13   5:08  5:08      2000     1            0       0           750        748
+          14   5:13  5:13      2000     1            0       0           750        750
+          15   5:18  5:18      2000     1            0       0           750        748
+          16   5:22  5:22      2000     1            0       0           750        747
+          17   5:26  5:26      2000     1            0       0           750        749
+          18   5:30  5:30      2000     1            0       0           750        748
+          19   5:37  5:37      4000     1            0       0           750        747
+          20   5:44  5:44      4000     1            0       0           750        750
+          21   5:50  5:50      4000     1            0       0           750        749
+          22   6:03  6:03      8000     1            0       0           750        750
+          23   6:14  6:14      8000     1            0       0           750        750
+          24   6:37  6:37     16000     1            0       0           750        748
+
+      Storm  Began  Ended  Bottles  Flow m3  Covered m3
+          1   4:20      -     1-24    67123       67000
+      Storm 1 hadn't ended by 6:37, and its flow is counted only that far.
+
+      The bottles ran out at 6:37.
+      Flow: 272025 m3 in all, 67000 m3 of it covered by good doses.
+      Battery: 872 of 7000 mAh used.
+
+      """
+  })
+}
+
+test "a sampler that stops before any storm doesn't say that there was none" with scenarios {
+  options = "--start 3 --bottle 12000 --battery 890 --flush 10000 --leaves 0"
+  with_tool(() => {
+    expect printed(options, sample_storm) == """
+      Bottle  First  Last  Every m3  Good  Interrupted  Missed  Estimated mL  Actual mL
+
+      No storm began before the sampler stopped.
+
+      The battery was too low for another sample at 0:01.
+      Flow: 272025 m3 in all, 0 m3 of it covered by good doses.
+      Battery: 0 of 890 mAh used.
 
       """
   })
@@ -543,6 +606,7 @@ test "--verbose prints when storms begin and end" with scenarios {
       Storm  Began  Ended  Bottles  Flow m3  Covered m3
           1   0:10   1:21      1-2     4575        4000
           2   1:51      -      3-4     2520        2000
+      Storm 2 hadn't ended by 2:05, and its flow is counted only that far.
 
       The record ended with 21 of the bottles still open.
       Flow: 9719 m3 in all, 6000 m3 of it covered by good doses.
@@ -610,6 +674,7 @@ test "every storm's first flush has the size of --flush" with scenarios {
       Storm  Began  Ended  Bottles  Flow m3  Covered m3
           1   0:03   0:48      1-2     5909        5000
           2   1:43      -      3-5    10572       10000
+      Storm 2 hadn't ended by 2:05, and its flow is counted only that far.
 
       The record ended with 20 of the bottles still open.
       Flow: 17280 m3 in all, 15000 m3 of it covered by good doses.
@@ -661,6 +726,7 @@ test "samples that fall due during a long first flush are missed as usual" with 
 
       Storm  Began  Ended  Bottles  Flow m3  Covered m3
           1   0:01      -      1-2     4200        3000
+      Storm 1 hadn't ended by 0:08, and its flow is counted only that far.
 
       The record ended with 23 of the bottles still open.
       Flow: 4800 m3 in all, 3000 m3 of it covered by good doses.
@@ -686,6 +752,7 @@ test "a missed first flush still closes its bottle, and the next dose is the usu
 
       Storm  Began  Ended  Bottles  Flow m3  Covered m3
           1   0:01      -      1-2     8400        6000
+      Storm 1 hadn't ended by 0:09, and its flow is counted only that far.
 
       The record ended with 23 of the bottles still open.
       Flow: 8460 m3 in all, 6000 m3 of it covered by good doses.
