@@ -258,10 +258,10 @@ test "samples that fall due before the battery stops it are listed as missed" wi
 
 fn number(word: Str) -> Int { word.to_int() else panic("the report has a number here") }
 
-// The minute at the end of a sentence such as "The bottles ran out at 5:40."
-fn stopped_at(ending: Str) -> Int? {
-  (hours, some(minutes)) = (try ending.words().last()).trim_suffix(".").cut(':') else return none
-  60 * number(hours) + number(minutes)
+// The minute of the first time in a text, such as "The bottles ran out at 5:40."
+fn minute_in(text: Str) -> Int? {
+  (before, some(after)) = text.cut(':') else return none
+  60 * number(try before.words().last()) + number(after[..2])
 }
 
 type SteadyFlow = Int where 1 <= it <= 20
@@ -294,7 +294,7 @@ test "however a run ends, the table accounts for every whole interval of flow un
       if doses == 0 or open_interval_m3 == 0 { open_interval_m3 = every_m3 }
     }
 
-    passed_m3 = 60 * flow * (stopped_at(lines[26]) else minutes)
+    passed_m3 = 60 * flow * (minute_in(lines[26]) else minutes)
     expect 0 <= passed_m3 - listed_m3 < open_interval_m3
   })
 }
@@ -893,6 +893,18 @@ type ShortHold = Int where 0 <= it <= 6
 type DosesPerBottle = Int where 1 <= it <= 3
 type Percent = Int where 0 <= it <= 100
 
+// Each minute's flow in liters a second, and the same as a record. Each round ends with no flow.
+fn record_of(spells: [(Spell, Quarters)], rounds: Int) -> (List<Int>, Text) {
+  var flows = List<Int>(), input = ""
+  for _ in 0..rounds {
+    for (minutes, quarters) in spells { flows.grow_by(minutes, 250 * quarters) }
+    flows.grow_by(spells[0].0, 0)
+  }
+
+  for minute, flow in flows { input += "{minute},{flow}e-3\n" }
+  (flows, input)
+}
+
 // The flows and the levels are a few quarters of a m³/s, so that they're often equal.
 test "storms and their bottles are just as a plain model has them" (
   spells: [(Spell, Quarters); 6],
@@ -908,13 +920,7 @@ test "storms and their bottles are just as a plain model has them" (
 ) with scenarios {
   // These runs tend to end with the battery, with the record and with the bottles.
   (battery, rounds) = each((small_battery, 2), (100_000, 1), (100_000, 12))
-  var flows = List<Int>(), input = ""
-  for _ in 0..rounds {
-    for (minutes, quarters) in spells { flows.grow_by(minutes, 250 * quarters) }
-    flows.grow_by(spells[0].0, 0)
-  }
-
-  for minute, flow in flows { input += "{minute},{flow}e-3\n" }
+  (flows, input) = record_of(spells, rounds)
   (start, stop) = (250 * max(levels.0, levels.1), 250 * min(levels.0, levels.1))
   recipe = cycle.Recipe { hose, dose_ml: 100 }
 
@@ -942,5 +948,42 @@ test "storms and their bottles are just as a plain model has them" (
     expect lines[26..lines.size - 4] == model.storm_list()
     expect lines[lines.size - 3] == model.ending()
     expect lines[lines.size - 2].contains(", {model.covered_m3()} m3 of it covered")
+  })
+}
+
+// This goes by the record and the printed list alone, as someone who works out a load would.
+test "however a run ends, the list of storms is true of the record, up to the time that it gives" (
+  spells: [(Spell, Quarters); 6],
+  level: Quarters,
+  hold: ShortHold,
+  hose: HoseMeters,
+  interval: ShortInterval,
+  small_battery: SmallBattery,
+) with scenarios {
+  (battery, rounds) = each((small_battery, 2), (100_000, 1), (100_000, 12))
+  (flows, input) = record_of(spells, rounds)
+  start = 250 * level
+  with_tool(() => {
+    settings = "--start {start}e-3 --hold {hold} --interval {interval} --dose 100 --bottle 120"
+    site = "--hose {hose} --height 0 --battery {battery}"
+    lines = run_command("{settings} {site}", input).stdout.lines()
+    list = lines[26..lines.size - 4]
+    stopped = minute_in(lines[lines.size - 3])
+    if list[0].starts_with("No storm began") {
+      until = if list[0].contains("before the sampler stopped") { stopped } else { flows.size }
+      expect until is some(minute) and flows[1..minute].all(flow => flow < start)
+    }
+
+    for at, line in list {
+      row = line.words().list()
+      if row[0].to_int() is none { continue }
+      began = minute_in(row[1]) else panic("a storm has a beginning")
+      until = minute_in(row[2]) else minute_in(list.get(at + 1) else "")
+      expect until is not none
+
+      var liters = 0
+      for minute in began..(until else began) { liters += 30 * (flows[minute] + flows[minute + 1]) }
+      expect number(row[4]) == (liters + 500) / 1000
+    }
   })
 }

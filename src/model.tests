@@ -26,6 +26,7 @@ pub type Model {
   entries: List<Entry> = [],
   slot: Int = 0,
   stopped: Text? = none,
+  minute: Int = 0,  // when the sampler stopped, or else the record's last minute
 }
 
 pub fn Model.new(plan: Plan, take machine: Machine) -> Model { Model { plan, machine } }
@@ -113,6 +114,7 @@ fn Model.wake(edit self, minute: Size, flow: Int) {
 // Plays a record that has a reading for each minute from 0, and no lift.
 pub fn Model.play(edit self, flows: [Int]) {
   for minute in 1..flows.size {
+    @minute = minute
     if @is_storm() {
       @storms[@storms.size - 1].liters += 30 * (flows[minute - 1] + flows[minute])
     }
@@ -133,7 +135,8 @@ pub fn Model.bottle_row(self, slot: Int) -> Text {
 }
 
 pub fn Model.storm_list(self) -> List<Text> {
-  if @storms.is_empty() { return ["No storm began."] }
+  if @storms.is_empty() and @stopped is none { return ["No storm began."] }
+  if @storms.is_empty() { return ["No storm began before the sampler stopped."] }
   var rows: List<Text> = ["Storm Began Ended Bottles Flow m3 Covered m3"]
   for index, storm in @storms {
     own = @entries.filter(entry => entry.storm == index + 1)
@@ -143,6 +146,11 @@ pub fn Model.storm_list(self) -> List<Text> {
     flow_m3 = storm.liters / 1000 + if storm.liters % 1000 >= 500 { 1 } else { 0 }
     covered_m3 = @m3_of(own.filter(entry => entry.outcome == :good))
     rows.push("{index + 1} {times} {bottles} {flow_m3} {covered_m3}")
+    if storm.ended is none {
+      rows.push(
+        "Storm {index + 1} hadn't ended by {clock(@minute)}, and its flow is counted only that far."
+      )
+    }
   }
 
   rows
