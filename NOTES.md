@@ -27,6 +27,7 @@
    the battery too low neither begins nor ends one.
 10. Each whole interval of a storm's flow gives one dose or one missed sample, so a storm is never
     shown as more than fully covered.
+11. The list of storms always says when a storm's flow was cut short, and at what time.
 
 ## Other rules
 - The interval doubles each time the bottles that are left have halved: with 12, 6, 3 and 1 left.

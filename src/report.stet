@@ -77,16 +77,33 @@ fn storm_row(number: Int, storm: Storm) -> List<Text> {
   ]
 }
 
-fn storm_table(storms: [Storm]) -> Text {
-  if storms.is_empty() { return "No storm began.\n" }
+// How far a storm that hasn't ended is counted.
+fn counted_until(station: Station) -> Size {
+  match station.sampler.status {
+    :sampling => station.latest?.minute else panic("a record with a storm has readings")
+    :bottles_full(minute) | :battery_low(minute) => minute
+  }
+}
+
+fn storm_table(station: Station) -> Text {
+  storms = station.sampler.log.all()
+  if storms.is_empty() {
+    if station.sampler.status is :sampling { return "No storm began.\n" }
+    return "No storm began before the sampler stopped.\n"
+  }
+
   var rows: List<List<Text>> = [["Storm", "Began", "Ended", "Bottles", "Flow m3", "Covered m3"]]
   for index, storm in storms { rows.push(storm_row(index + 1, storm)) }
+  if not station.sampler.log.is_under_way() { return aligned(rows) }
+
+  until = clock(counted_until(station))
   aligned(rows)
+    + "Storm {storms.size} hadn't ended by {until}, and its flow is counted only that far.\n"
 }
 
 fn tables(station: Station) -> Text {
   if station.sampler.watch is none { return bottle_table(station) }
-  "{bottle_table(station)}\n{storm_table(station.sampler.log.all())}"
+  "{bottle_table(station)}\n{storm_table(station)}"
 }
 
 fn ending(station: Station) -> Text {

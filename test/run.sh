@@ -30,6 +30,7 @@ expect_line 'Flow: 120000000 m3 in all, 40800 m3 of it covered by good doses.'
 printf '0,1\n52596000,1\n' |
   "$PROGRAM" --start 1 --hold 10080 --interval 1000000000 --battery 1000000 --leaves 0 > out
 expect_line '    1   0:01      -      1-2  3155759940  3000000000'
+expect_line "Storm 1 hadn't ended by 876600:00, and its flow is counted only that far."
 
 # The highest flow, every other minute for four years. Each storm takes one bottle, for its flush.
 awk 'BEGIN { for (minute = 0; minute <= 2000000; minute++) print minute "," minute % 2 * 100000 }' |
