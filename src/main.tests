@@ -186,6 +186,41 @@ test "a bad record is refused, with its line" with scenarios {
   })
 }
 
+const inner_cr = "there's a CR inside the line, and lines must end with LF or CR LF"
+
+test "a CR inside a line is refused, even in a comment" with scenarios {
+  with_tool(() => {
+    for (input, line) in [
+      ("0,1 # a\r10,1\r20,5\r", 1),
+      ("0,1\n10,1 # gauge\r20,5\r30,5\n", 2),
+      ("0,1\r10,1\r", 1),
+      ("0,1\n\n# gauge\r10,1\n", 3),
+      ("minute,flow # gauge\r0,1\n10,1\n", 1),
+      ("0,\r1\n", 1),
+      ("0,1 \r # gauge\n", 1),
+    ] {
+      expect run_command("", input) == refusal(1, "line {line}: {inner_cr}")
+    }
+  })
+}
+
+test "a CR at either end of a line is ignored" with scenarios {
+  input = "# gauge 7\r\nminute,flow\r\n0,1 # a\r\r\n\r10,1\r\n20,5\r\n30,5 # last\r"
+  options = "--leaves 0"
+  with_tool(() => {
+    expect printed(options, input) == """
+      Bottle  First  Last  Every m3  Good  Interrupted  Missed  Estimated mL  Actual mL
+           1   0:14  0:26      1000     4            0       0           800        799
+           2   0:29  0:29      1000     1            0       0           200        200
+
+      The record ended with 23 of the bottles still open.
+      Flow: 5400 m3 in all, 5000 m3 of it covered by good doses.
+      Battery: 143 of 7000 mAh used.
+
+      """
+  })
+}
+
 test "after a mistake, the samples so far are printed but the table isn't" with scenarios {
   with_tool(() => {
     result = run_command("-v --leaves 0", input: "0,1\n20,1\n20,2\n")
