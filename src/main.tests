@@ -221,6 +221,46 @@ test "a CR at either end of a line is ignored" with scenarios {
   })
 }
 
+table Remark | text: Str {
+  bare       | ""
+  inline     | " # gauge"
+  below      | "\n# gauge"
+  empty      | "#"
+}
+
+table LineEnd | text: Str {
+  lf          | "\n"
+  cr_lf       | "\r\n"
+  cr          | "\r"
+  cr_cr_lf    | "\r\r\n"
+  lf_cr       | "\n\r"
+  spaced_cr   | " \r\t"
+  spaced_lf   | "\r \n \r "
+}
+
+test "however its lines end, a record's readings are all used, or a line is refused" (
+  endings: [(Remark, LineEnd); 4],
+) with scenarios {
+  var input = "", plain = "", joined_line: Int? = none
+  for at, (remark, line_end) in endings {
+    reading = "{10 * at},{at * at + 1}"
+    plain += "{reading}\n"
+    input += "{reading}{remark.text}{line_end.text}"
+    if at < 3 and not line_end.text.has('\n') and joined_line is none {
+      joined_line = input.count("\n") + 1
+    }
+  }
+
+  with_tool(() => {
+    expect run_command("", input)
+      == if joined_line is some(line) {
+        refusal(1, "line {line}: {inner_cr}")
+      } else {
+        run_command("", plain)
+      }
+  })
+}
+
 test "after a mistake, the samples so far are printed but the table isn't" with scenarios {
   with_tool(() => {
     result = run_command("-v --leaves 0", input: "0,1\n20,1\n20,2\n")
