@@ -28,6 +28,7 @@
 10. Each whole interval of a storm's flow gives one dose or one missed sample, so a storm is never
     shown as more than fully covered.
 11. The list of storms always says when a storm's flow was cut short, and at what time.
+12. No reading in the record is skipped without a warning, unless it's commented out.
 
 ## Other rules
 - The interval doubles each time the bottles that are left have halved: with 12, 6, 3 and 1 left.
@@ -73,7 +74,8 @@
 - The same record, options and seed always give the same output.
 - A record may span a century, with flows up to 100,000 m³/s, which keeps the flow meter in range. A
   line may have 65,536 bytes with its ending, which keeps memory fixed. A longer one makes the
-  record unreadable.
-- A line ends with LF or CR LF. A CR alone doesn't end one, or end a comment.
+  record unreadable, whatever is in it. So a record of more than that size whose lines all end with
+  CR alone exits with 2, as one line that's too long.
+- White space at either end of a line, CR included, is ignored. Lines are numbered by their LFs.
 - Flow is added up in floating point, so a century's total can be off by a few parts in a billion.
 - After a mistake in the record no table is printed, though `--verbose` may have printed samples.

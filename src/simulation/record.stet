@@ -35,6 +35,7 @@ pub fn parse_line(line: [u8]) -> Reading? {
     }
   }
 
+  if line.trim().has('\r') { fail Problem.inner_cr }
   content = line.cut('#').0.trim()
   if content.is_empty() { return none }
   (left, some(right)) = content.cut(',') else fail Problem.no_comma
