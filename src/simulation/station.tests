@@ -103,6 +103,32 @@ test "a steady flow reads the same at every minute, even if it's on a half" {
   }
 }
 
+type WholeLiters = Int where 0 <= it < 100_000_000
+type Slope = Int where 1 <= it <= 500
+
+fn reading(minute: Int, ml_per_second: Int) -> Reading {
+  record.parse_line("{minute},{ml_per_second}e-6") else panic("this line is a reading")
+}
+
+// Each line is built in whole mL a second, so that it's exactly on a half at some minute. It goes
+// on for `below` minutes on one side of that and `above` on the other, as far as a record can.
+test "on any rise or fall, however long, the flow is rounded to the nearest liter with halves up" (
+  liters: WholeLiters,
+  slope: Slope,
+  lengths: (Minute, Minute),
+) {
+  half = 1000 * each(0, 1, liters) + 500
+  below = min(min(1 + lengths.0, half / slope), 52_595_999)
+  above = min(min(1 + lengths.1, (100_000_000_000 - half) / slope), 52_596_000 - below)
+  (step, on_half) = each((slope, below), (-slope, above))
+  from = reading(0, half - step * on_half)
+  to = reading(below + above, half + step * (below + above - on_half))
+  for minute in [on_half - 1, on_half, on_half + 1, lengths.0 % to.minute] {
+    exact = half + step * (minute - on_half)
+    expect machine.liters_per_second(flow_at(minute, from, to)) == (exact + 500) / 1000
+  }
+}
+
 test "the rig reads the record's flow at the minute of the wake" {
   var station = Station(usual, clean_site)
   _ = station.play_all([(0, 0.0), (3, 1.2346)])
