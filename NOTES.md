@@ -42,8 +42,10 @@
   record.
 - The sampler doesn't wake at the first reading or during a sample, so it doesn't see the flow then.
   Seeing the flow costs no charge.
-- The flow, `--start` and `--stop` are rounded to the nearest liter a second, with halves up. The
-  options' ranges, and that `--stop` is no more than `--start`, are checked before rounding.
+- The flow, `--start` and `--stop` are rounded to the nearest liter a second, with halves up,
+  however far apart the readings are. A flow that's short of a half by under a part in a trillion
+  counts as the half. The options' ranges, and that `--stop` is no more than `--start`, are checked
+  before rounding.
 - A storm's first flush is an ordinary sample but for its size, which is `--flush`, or else
   `--dose`. Its bottle is closed even if it was interrupted or missed, and it covers no flow.
 - `--flush` needs `--start`. It's a whole number from 50 to 10000, and no more than nine tenths of
@@ -77,5 +79,6 @@
   record unreadable, whatever is in it. So a record of more than that size whose lines all end with
   CR alone exits with 2, as one line that's too long.
 - White space at either end of a line, CR included, is ignored. Lines are numbered by their LFs.
-- Flow is added up in floating point, so a century's total can be off by a few parts in a billion.
+- Flow is added up in floating point, so a century's total can be off by a few parts in a billion,
+  and a total that ends in half a m³ may be rounded either way.
 - After a mistake in the record no table is printed, though `--verbose` may have printed samples.

@@ -726,6 +726,20 @@ test "a flow that's just under a half liter a second rounds down" with scenarios
   })
 }
 
+// These are 1795.5, 18193.5 and 8425.5 m³. No rule says which way a total's half goes, but the same
+// record has to keep its answer.
+test "a total that ends in half a m³ keeps its rounding" with scenarios {
+  with_tool(() => {
+    for (input, total) in [
+      ("0,17.06\n3,2.89\n", 1796),
+      ("0,2.95\n191,0\n243,0.43\n291,0\n", 18_194),
+      ("0,0.79\n4,0.33\n11,2.77\n62,0\n90,4.05\n", 8425),
+    ] {
+      expect run_command("", input).stdout.contains("Flow: {total} m3 in all")
+    }
+  })
+}
+
 test "--verbose prints when storms begin and end" with scenarios {
   input = "0,0.5\n10,2\n20,2\n21,1\n50,1\n51,0.5\n60,0.5\n61,1.5\n70,1.5\n71,0.5\n100,0.5\n101,1.999\n110,1.999\n111,3\n125,3\n"
   with_tool(() => {

@@ -34,8 +34,16 @@ pub fn Station.new(settings: Settings, site: Site) -> Station {
 // The creek rises by half a meter at 1 m³/s, and by two meters at 16.
 fn lift_meters(height: Height, flow: F64) -> F64 { max(height - 0.5 * flow.sqrt(), 0.0) }
 
-// The flow changes in a straight line from one reading to the next.
+// The flow changes in a straight line from one reading to the next. Both weights are whole
+// minutes, so that even near the end of a long fall it's precise enough to round.
 fn flow_at(minute: Int, from: Reading, to: Reading) -> F64 {
+  weighted = from.flow * F64(to.minute - minute) + to.flow * F64(minute - from.minute)
+  weighted / F64(to.minute - from.minute)
+}
+
+// The same line, for the flow meter. Its last digits differ from `flow_at`'s, and they decide which
+// way a total that ends in half a m³ is rounded, so merging the two would change such totals.
+fn metered_flow_at(minute: Int, from: Reading, to: Reading) -> F64 {
   share = F64(minute - from.minute) / F64(to.minute - from.minute)
   from.flow * (1.0 - share) + to.flow * share
 }
@@ -49,11 +57,13 @@ pub fn Station.play<E>(edit self, to: Reading, on_event: fn(Event) fails E) {
   }
 
   if to.minute <= from.minute { fail Problem.out_of_order }
+  var last_flow = from.flow
   for minute in from.minute + 1..=to.minute {
-    flow = flow_at(minute, from, to)
-    mean_flow = (flow_at(minute - 1, from, to) + flow) / 2.0
+    flow = metered_flow_at(minute, from, to)
+    mean_flow = (last_flow + flow) / 2.0
+    last_flow = flow
     @machine.add_flow(mean_flow * 60.0 * 1000.0)
-    sample = @wake(minute, flow)
+    sample = @wake(minute, flow_at(minute, from, to))
     storms = @sampler.log.all()
     if storms.last()?.began == minute { on_event(:storm_began(storms.size, minute)) }
     if sample is some(taken) { on_event(:sampled(taken)) }
