@@ -23,6 +23,12 @@ claim before sampler.Sampler.wake(woken) {
   any cli.read<Options>(_, _, _, _, _) returned options { is_set_up_for(woken, options) }
 }
 
+// All output goes through `print`, which notices when it's lost. cli can print the help, so it's
+// never asked to.
+claim never uses Stdout except [print, cli.read, cli.report]
+claim before cli.read<Options>(prints_help: prints) { not prints }
+claim before cli.report(error) { error.reason is not :help }
+
 // Without a limit, one endless line could take any amount of memory.
 const max_line_bytes = 65_536
 
