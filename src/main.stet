@@ -151,8 +151,15 @@ fn run(options: Options) {
 }
 
 fn main() -> u8 {
-  options = cli.read<Options>("sampler") catch e { return cli.report(e) }
-  run(options) catch failure {
+  {
+    options = cli.read<Options>("sampler", prints_help: false) catch e {
+      if e.reason is not :help { return cli.report(e) }
+      print(e.help.map(line => "{line.unquoted()}\n").join(""))
+      return 0
+    }
+
+    run(options)
+  } catch failure {
     return match failure {
       :bad_line(number, problem) => io.report(1, "sampler: line {number}: {problem.message}")
       :no_readings => io.report(1, "sampler: the record has no readings")

@@ -290,6 +290,16 @@ test "output that's lost is reported" with scenarios {
   })
 }
 
+test "the whole help is printed, and nothing is run" with scenarios {
+  options = each("--help", "-h", "steady.csv -vh")
+  with_tool(() => {
+    result = run_command(options)
+    expect result.exit_code == 0 and result.stderr == ""
+    expect result.stdout.starts_with("usage: sampler [options] [RECORD]\nRuns a simulated")
+    expect result.stdout.ends_with("as it happens\n  -h, --help\n")
+  })
+}
+
 test "settings that can't work are refused" with scenarios {
   with_tool(() => {
     for (options, message) in [
