@@ -1,12 +1,7 @@
 # Notes
 
 ## Open questions about the spec
-- **What if `--flush` doesn't fit its bottle?** The ticket allows up to 10000 mL and doesn't mention
-  `--bottle`, but rules 2 and 5 forbid an overflow. We refuse more than nine tenths of `--bottle`
-  with exit code 2, as we do for `--dose`. Pouring less would break rule 5 too.
-- **Which sample does the battery's reserve have to cover?** We say the next one: a first flush
-  between storms, and an ordinary dose during one. So a large `--flush` stops a waiting sampler
-  sooner, but its reserve never cuts a storm short. It could be read as always the larger one.
+None.
 
 ## Rules that must always hold
 1. The arm never moves while water is being delivered.
@@ -48,8 +43,8 @@
   before rounding.
 - A storm's first flush is an ordinary sample but for its size, which is `--flush`, or else
   `--dose`. Its bottle is closed even if it was interrupted or missed, and it covers no flow.
-- `--flush` needs `--start`. It's a whole number from 50 to 10000, and no more than nine tenths of
-  `--bottle`.
+- `--flush` needs `--start`. It's a whole number from 50 to 10000. One that's more than nine tenths
+  of `--bottle` exits with 2.
 - A storm's intervals count from the flow meter's reading at the wake that begins it. A sample
   that's due at the wake that ends it is still taken, and a part interval is dropped. Between
   storms, no sample falls due or is missed.
@@ -69,7 +64,8 @@
   7.7 and 9.1 m of lift: at about 9 m on a fresh battery, and under 8 m on one that's nearly flat.
 - The sampler powers down for good when its bottles run out, or when the battery might not last
   through its next sample at its worst. That's about 210 mAh with the default settings, and 7 mAh
-  more for each 100 mL. Between storms, the next sample is a first flush.
+  more for each 100 mL. This reserve covers just the next sample, which is a first flush between
+  storms and an ordinary dose during one.
 - The creek rises by half the square root of its flow, in meters, and holds its level during a
   sample. It always covers the strainer, and a flood that reaches the sampler only brings the lift
   to 0.
