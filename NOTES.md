@@ -1,7 +1,11 @@
 # Notes
 
 ## Open questions about the spec
-None.
+- **Should a flow that's a hair under a half round down?** One within a part in a trillion counts
+  as the half, so that true halves survive floating point. It takes a huge, almost level flow to
+  show: `0,1000.001` `2000000,1000` with `--start 1000.001 --hold 0 --interval 1000000000` ends its
+  storm at 16666:43, where exact arithmetic gives 16666:41. We keep that answer, since the ticket
+  asks only about exact halves and wants the rest unchanged.
 
 ## Rules that must always hold
 1. The arm never moves while water is being delivered.
