@@ -2,6 +2,7 @@
 import server/scenarios { CommandResult, run_command, start_command }
 import ./firmware/cycle
 import ./model { Model, Plan }
+import ./tests/helpers { Percent, SmallDose, clock, is_accurate }
 
 // 60 m³ a minute for half an hour.
 const steady = "minute,flow\n0,1\n30,1\n"
@@ -59,7 +60,9 @@ test "doses near the highest lift are accurate, on a fresh battery or a tired on
     lines = run_command("{options} --dose 900 --leaves 0 --interval 1", input).stdout.lines()
     for line in lines[1..=doses] {
       row = line.words().list()
-      expect row[4] == "1" and row[8].to_int() is some(actual_ml) and 871 <= actual_ml <= 929
+      expect row[4] == "1"
+        and row[8].to_int() is some(actual_ml)
+        and is_accurate(F64(actual_ml), 900)
     }
   })
 }
@@ -104,11 +107,6 @@ test "an interrupted dose isn't listed as good, and covers no flow" with scenari
 
 const stretches = List.filled(12, 1) + List.filled(6, 2) + [4, 4, 4, 8, 8, 16]
 
-fn time_of(sample: sampler.Sample?) -> Text {
-  minute = sample?.minute else return "-"
-  "{minute / 60}:{minute % 60 / 10}{minute % 10}"
-}
-
 // A bottle's row, worked out from the samples that were taken and not from the rack. `untried_m3`
 // is the flow that came after them, if this bottle was left open.
 fn model_row(
@@ -122,7 +120,7 @@ fn model_row(
   own = samples.filter(sample => sample.slot == slot)
   dosed = own.filter(sample => sample.dose is not none)
   doses = own.filter_map(sample => sample.dose)
-  times = "{time_of(dosed.first())} {time_of(dosed.last())}"
+  times = "{clock(dosed.first()?.minute)} {clock(dosed.last()?.minute)}"
   counts = "{doses.count(dose => dose.is_good)} {doses.count(dose => not dose.is_good)}"
   missed = own.size - dosed.size + own.sum(sample => sample.skipped) + untried_m3 / every_m3
   contents = "{doses.sum(dose => dose.estimated_ml)} {poured_ml.to_fixed(0)}"
@@ -130,7 +128,6 @@ fn model_row(
 }
 
 type ShortHose = Int where 1 <= it <= 3
-type SmallDose = Int where 50 <= it <= 150
 type SpareMl = Int where 0 <= it <= 200
 type ShortInterval = Int where 20 <= it <= 200
 
@@ -1050,7 +1047,7 @@ test "whatever the two sizes and the battery, each good dose has its own size an
       if interrupted > 0 { continue }
       asked_ml = good * if row[3] == "flush" { flush } else { dose }
       expect number(row[7]) == asked_ml
-      expect 100 * (actual_ml - asked_ml).abs() <= 3 * asked_ml + 200 * good
+      expect is_accurate(F64(actual_ml), asked_ml, doses: good)
     }
   })
 }
@@ -1059,7 +1056,6 @@ type Quarters = Int where 1 <= it <= 4
 type Spell = Int where 1 <= it <= 8
 type ShortHold = Int where 0 <= it <= 6
 type DosesPerBottle = Int where 1 <= it <= 3
-type Percent = Int where 0 <= it <= 100
 
 // Each minute's flow in liters a second, and the same as a record. Each round ends with no flow.
 fn record_of(spells: [(Spell, Quarters)], rounds: Int) -> (List<Int>, Text) {

@@ -3,6 +3,7 @@
 import ./firmware/cycle { Recipe, take_sample }
 import ./firmware/rig { Rig }
 import ./simulation/machine { Machine }
+import ./tests/helpers { clock }
 
 // Flows and levels are in liters a second.
 pub data Plan {
@@ -30,8 +31,6 @@ pub type Model {
 }
 
 pub fn Model.new(plan: Plan, take machine: Machine) -> Model { Model { plan, machine } }
-
-fn clock(minute: Int) -> Text { "{minute / 60}:{minute % 60 / 10}{minute % 10}" }
 
 fn Model.every_m3(self, slot: Int) -> Int {
   @plan.interval_m3 * Int(2).pow([12, 6, 3, 1].count(left => 24 - slot <= left))
@@ -142,7 +141,7 @@ pub fn Model.storm_list(self) -> List<Text> {
     own = @entries.filter(entry => entry.storm == index + 1)
     (first, last) = (own[0].slot + 1, own[own.size - 1].slot + 1)
     bottles = if first == last { "{first}" } else { "{first}-{last}" }
-    times = "{clock(storm.began)} {storm.ended.map(minute => clock(minute)) else "-"}"
+    times = "{clock(storm.began)} {clock(storm.ended)}"
     flow_m3 = storm.liters / 1000 + if storm.liters % 1000 >= 500 { 1 } else { 0 }
     covered_m3 = @m3_of(own.filter(entry => entry.outcome == :good))
     rows.push("{index + 1} {times} {bottles} {flow_m3} {covered_m3}")

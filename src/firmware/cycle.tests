@@ -1,5 +1,6 @@
 import ./rig { Pulse, PumpMode }
 import /src/simulation/machine { Machine }
+import /src/tests/helpers { is_accurate }
 
 const usual = Recipe { hose: 8, dose_ml: 200 }
 
@@ -24,14 +25,12 @@ test "a dose is within 3% and 2 mL of its size at any lift, and goes in one bott
         dose = try (with Rig = edit machine { take_sample(Recipe { hose, dose_ml }, 5) })
 
         expect dose.is_good and dose.estimated_ml == dose_ml
-        expect (machine.poured_ml[5] - F64(dose_ml)).abs() <= 0.03 * F64(dose_ml) + 2.0
+        expect is_accurate(machine.poured_ml[5], dose_ml)
         expect machine.poured_ml.count(ml => ml > 0.0) == 1
       }
     }
   }
 }
-
-fn is_close(poured_ml: F64, ml: Int) -> Bool { (poured_ml - F64(ml)).abs() <= 0.03 * F64(ml) + 2.0 }
 
 // The battery has `left_mah` more than a sample needs, after `spent_mah` went on waiting.
 fn machine_with_charge(recipe: Recipe, spent_mah: Int, left_mah: Int) -> Machine {
@@ -50,7 +49,7 @@ fn pours_accurately(start: Machine, recipe: Recipe, lift_mm: Int) -> Bool {
     return false
   }
 
-  expect dose.is_good and is_close(machine.poured_ml[0], recipe.dose_ml)
+  expect dose.is_good and is_accurate(machine.poured_ml[0], recipe.dose_ml)
   true
 }
 

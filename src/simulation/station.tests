@@ -1,4 +1,5 @@
 import /src/firmware/rig { HoseMeters }
+import /src/tests/helpers { Percent, SmallDose, is_accurate }
 
 const usual = Settings { hose: 8, capacity_ml: 1000, dose_ml: 200, interval_m3: 600 }
 const clean_site = Site { height: 5.0, leaves: 0, seed: 1, battery_mah: 7000 }
@@ -38,9 +39,7 @@ test "time can't stand still or run backward" {
   expect station.play_all([(5, 1.0), (each(4, 5), 1.0)]) fails :out_of_order
 }
 
-type SmallDose = Int where 50 <= it <= 300
 type Spent = Int where 0 <= it < 7000
-type Percent = Int where 0 <= it <= 100
 
 // The machine also panics if the arm moves at the wrong time, or the battery dies.
 test "in any storm, the record matches the bottles and none overflows" (
@@ -75,8 +74,7 @@ test "in any storm, the record matches the bottles and none overflows" (
 
     poured_ml = station.machine.poured_ml[slot]
     expect poured_ml <= 500.0
-    expect (poured_ml - F64(bottle.estimated_ml)).abs()
-      <= 0.03 * F64(bottle.estimated_ml) + 2.0 * F64(doses.size)
+    expect is_accurate(poured_ml, bottle.estimated_ml, doses.size)
     accounted_m3 += (bottle.doses() + bottle.missed) * station.sampler.pacer.interval_m3(slot)
   }
 
