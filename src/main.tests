@@ -3,6 +3,7 @@ import server/scenarios { CommandResult, run_command, start_command }
 import ./firmware/cycle
 import ./model { Model, Plan }
 import ./tests/helpers { Percent, SmallDose, clock, is_accurate }
+import ./tests/output { printed, run_sampler }
 
 // 60 m³ a minute for half an hour.
 const steady = "minute,flow\n0,1\n30,1\n"
@@ -11,33 +12,27 @@ fn with_tool(scene: fn()) {
   scenarios.run(main, autostart: false, files: [("steady.csv", steady)], scene)
 }
 
-fn words(line: Str) -> Text { line.words().list().join(" ") }
-
 fn refusal(exit_code: Int, message: Str) -> CommandResult {
   CommandResult { exit_code, stderr: "sampler: {message}\n" }
 }
 
 test "every bottle is listed, with its times and contents" with scenarios {
   with_tool(() => {
-    result = run_command("steady.csv --interval 300 --height 0 --leaves 0")
-    expect result.exit_code == 0 and result.stderr == ""
-
-    lines = result.stdout.lines().map(line => words(line))
-    expect lines[0] == "Bottle First Last Every m3 Good Interrupted Missed Estimated mL Actual mL"
-    expect lines[1] == "1 0:05 0:20 300 4 0 0 800 796"
-    expect lines[2] == "2 0:25 0:30 300 2 0 0 400 398"
-    expect lines[3] == "3 - - 300 0 0 0 0 0"
-    expect lines[24] == "24 - - 4800 0 0 0 0 0"
-    expect lines[26] == "The record ended with 23 of the bottles still open."
-    expect lines[27] == "Flow: 1800 m3 in all, 1800 m3 of it covered by good doses."
+    output = run_sampler("steady.csv --interval 300 --height 0 --leaves 0")
+    expect output.bottle(1).text() == "1 0:05 0:20 300 4 0 0 800 796"
+    expect output.bottle(2).text() == "2 0:25 0:30 300 2 0 0 400 398"
+    expect output.bottle(3).text() == "3 - - 300 0 0 0 0 0"
+    expect output.bottle(24).text() == "24 - - 4800 0 0 0 0 0"
+    expect output.ending == "The record ended with 23 of the bottles still open."
+    expect output.flow == "Flow: 1800 m3 in all, 1800 m3 of it covered by good doses."
   })
 }
 
 test "it says when the bottles ran out, and how much flow they cover" with scenarios {
   with_tool(() => {
-    lines = run_command("--interval 300 --dose 900 --leaves 0", input: "0,1\n600,1").stdout.lines()
-    expect lines[26] == "The bottles ran out at 5:40."
-    expect lines[27] == "Flow: 36000 m3 in all, 20400 m3 of it covered by good doses."
+    output = run_sampler("--interval 300 --dose 900 --leaves 0", input: "0,1\n600,1")
+    expect output.ending == "The bottles ran out at 5:40."
+    expect output.flow == "Flow: 36000 m3 in all, 20400 m3 of it covered by good doses."
   })
 }
 
@@ -45,9 +40,8 @@ test "a bottle of any size is filled no further than nine tenths" with scenarios
   (bottle, dose, doses) = each((100, 50, 1), (250, 75, 3), (999, 300, 2), (2000, 300, 6))
   with_tool(() => {
     options = "--bottle {bottle} --dose {dose} --interval 120 --hose 2 --height 1 --leaves 0"
-    row = run_command("steady.csv {options}").stdout.lines()[1].words().list()
-    expect row[4] == "{doses}" and row[7] == "{doses * dose}"
-    expect row[8].to_int() is some(actual_ml) and actual_ml < bottle
+    row = run_sampler("steady.csv {options}").bottle(1)
+    expect row.good == doses and row.estimated_ml == doses * dose and row.actual_ml < bottle
   })
 }
 
@@ -57,21 +51,18 @@ test "doses near the highest lift are accurate, on a fresh battery or a tired on
     ("--hose 9 --height 8.02 --battery 2000", "0,0.001\n5000,0.001", 23),
   )
   with_tool(() => {
-    lines = run_command("{options} --dose 900 --leaves 0 --interval 1", input).stdout.lines()
-    for line in lines[1..=doses] {
-      row = line.words().list()
-      expect row[4] == "1"
-        and row[8].to_int() is some(actual_ml)
-        and is_accurate(F64(actual_ml), 900)
+    output = run_sampler("{options} --dose 900 --leaves 0 --interval 1", input)
+    for row in output.bottles[..doses] {
+      expect row.good == 1 and is_accurate(F64(row.actual_ml), 900)
     }
   })
 }
 
 test "--verbose prints each sample, however it went" with scenarios {
   with_tool(() => {
-    expect run_command("steady.csv -v --leaves 0").stdout.lines()[0]
+    expect run_sampler("steady.csv -v --leaves 0").events.first()
       == "0:17 bottle 1: good, 200 mL in 25.3 turns at a lift of 4.5 m"
-    expect run_command("steady.csv -v --interval 20 --hose 20 --height 20").stdout.lines()[0]
+    expect run_sampler("steady.csv -v --interval 20 --hose 20 --height 20").events.first()
       == "0:01 bottle 1: missed, no water drawn (2 more missed, too close together)"
   })
 }
@@ -91,17 +82,17 @@ test "an interrupted dose is never printed as good" {
 test "an interrupted dose isn't listed as good, and covers no flow" with scenarios {
   with_tool(() => {
     options = "-v --interval 300 --dose 300 --hose 2 --height 1 --leaves 200 --seed 2"
-    lines = run_command(options, input: "0,1\n25,1").stdout.lines().map(line => words(line))
-    expect lines[..5] == [
+    output = run_sampler(options, input: "0,1\n25,1")
+    expect output.events == [
       "0:05 bottle 1: good, 300 mL in 26.6 turns at a lift of 0.5 m",
       "0:10 bottle 1: interrupted, 44 mL in 4.6 turns at a lift of 0.5 m",
       "0:15 bottle 1: good, 300 mL in 26.6 turns at a lift of 0.5 m",
       "0:20 bottle 2: good, 300 mL in 26.6 turns at a lift of 0.5 m",
       "0:25 bottle 2: missed, no water drawn",
     ]
-    expect lines[6] == "1 0:05 0:15 300 2 1 0 644 643"
-    expect lines[7] == "2 0:20 0:20 300 1 0 1 300 300"
-    expect lines[32] == "Flow: 1500 m3 in all, 900 m3 of it covered by good doses."
+    expect output.bottle(1).text() == "1 0:05 0:15 300 2 1 0 644 643"
+    expect output.bottle(2).text() == "2 0:20 0:20 300 1 0 1 300 300"
+    expect output.flow == "Flow: 1500 m3 in all, 900 m3 of it covered by good doses."
   })
 }
 
@@ -160,15 +151,15 @@ test "the report lists just the samples that fell due" (
   with_tool(() => {
     settings = "--hose {hose} --bottle {bottle} --dose {dose} --interval {interval}"
     site = "--height {hose} --leaves {leaves} --seed {seed} --battery 5000"
-    lines = run_command("{settings} {site}", input: "0,1\n90,1").stdout.lines()
+    output = run_sampler("{settings} {site}", input: "0,1\n90,1")
     for slot in 0..24 {
       untried_m3 = if slot == model.sampler.rack.closed { 60 * last_minute - tried_m3 } else { 0 }
-      expect words(lines[slot + 1])
+      expect output.bottles[slot].text()
         == model_row(slot, samples, untried_m3, interval, model.machine.poured_ml[slot])
     }
 
-    expect lines[27] == "Flow: 5400 m3 in all, {covered_m3} m3 of it covered by good doses."
-    expect lines[28] == "Battery: {model.machine.used_mah.to_fixed(0)} of 5000 mAh used."
+    expect output.flow == "Flow: 5400 m3 in all, {covered_m3} m3 of it covered by good doses."
+    expect output.battery == "Battery: {model.machine.used_mah.to_fixed(0)} of 5000 mAh used."
   })
 }
 
@@ -313,9 +304,9 @@ test "settings that can't work are refused" with scenarios {
 
 test "it says when the battery stopped it" with scenarios {
   with_tool(() => {
-    lines = run_command("steady.csv --battery 100").stdout.lines()
-    expect lines[26] == "The battery was too low for another sample at 0:01."
-    expect lines[28] == "Battery: 0 of 100 mAh used."
+    output = run_sampler("steady.csv --battery 100")
+    expect output.ending == "The battery was too low for another sample at 0:01."
+    expect output.battery == "Battery: 0 of 100 mAh used."
   })
 }
 
@@ -324,26 +315,18 @@ const crowded = "--hose 30 --interval 60 --leaves 0"
 
 test "samples that fall due during the record's last sample are listed as missed" with scenarios {
   with_tool(() => {
-    lines = run_command(crowded, input: "0,10\n3,10").stdout.lines()
-    expect words(lines[1]) == "1 0:01 0:01 60 1 0 29 200 199"
-    expect lines[27] == "Flow: 1800 m3 in all, 60 m3 of it covered by good doses."
+    output = run_sampler(crowded, input: "0,10\n3,10")
+    expect output.bottle(1).text() == "1 0:01 0:01 60 1 0 29 200 199"
+    expect output.flow == "Flow: 1800 m3 in all, 60 m3 of it covered by good doses."
   })
 }
 
 test "samples that fall due before the battery stops it are listed as missed" with scenarios {
   with_tool(() => {
-    lines = run_command("{crowded} --battery 800", input: "0,10\n60,10").stdout.lines()
-    expect lines[26] == "The battery was too low for another sample at 0:07."
-    expect words(lines[1]) == "1 0:01 0:04 60 2 0 68 400 399"
+    output = run_sampler("{crowded} --battery 800", input: "0,10\n60,10")
+    expect output.ending == "The battery was too low for another sample at 0:07."
+    expect output.bottle(1).text() == "1 0:01 0:04 60 2 0 68 400 399"
   })
-}
-
-fn number(word: Str) -> Int { word.to_int() else panic("the report has a number here") }
-
-// The minute of the first time in a text, such as "The bottles ran out at 5:40."
-fn minute_in(text: Str) -> Int? {
-  (before, some(after)) = text.cut(':') else return none
-  60 * number(try before.words().last()) + number(after[..2])
 }
 
 type SteadyFlow = Int where 1 <= it <= 20
@@ -365,40 +348,18 @@ test "however a run ends, the table accounts for every whole interval of flow un
   with_tool(() => {
     settings = "--hose {hose} --bottle {2 * dose} --dose {dose} --interval {interval}"
     site = "--height 1 --leaves {leaves} --battery {battery}"
-    lines = run_command("{settings} {site}", input: "0,{flow}\n{minutes},{flow}").stdout.lines()
+    output = run_sampler("{settings} {site}", input: "0,{flow}\n{minutes},{flow}")
 
     // A bottle has room for one dose, so the first with none is the open one, or else the last is.
     var listed_m3 = 0, open_interval_m3 = 0
-    for line in reverse lines[1..=24] {
-      row = line.words().list()
-      (every_m3, doses, missed) = (number(row[3]), number(row[4]) + number(row[5]), number(row[6]))
-      listed_m3 += (doses + missed) * every_m3
-      if doses == 0 or open_interval_m3 == 0 { open_interval_m3 = every_m3 }
+    for row in reverse output.bottles {
+      listed_m3 += (row.doses() + row.missed) * row.interval_m3()
+      if row.doses() == 0 or open_interval_m3 == 0 { open_interval_m3 = row.interval_m3() }
     }
 
-    passed_m3 = 60 * flow * (minute_in(lines[26]) else minutes)
+    passed_m3 = 60 * flow * (output.stopped() else minutes)
     expect 0 <= passed_m3 - listed_m3 < open_interval_m3
   })
-}
-
-// What a run prints, without the rows of the bottles that it left unused.
-fn printed(options: Str, input: Str) -> Text {
-  result = run_command(options, input)
-  expect result.exit_code == 0 and result.stderr == ""
-
-  var kept = "", slot = 0
-  for line in result.stdout.lines() {
-    row = line.words().list()
-    if row.size == 9 and row[0] == "{slot + 1}" {
-      slot += 1
-      if words(line).ends_with("- - {row[3]} 0 0 0 0 0") { continue }
-    }
-
-    kept += "{line}\n"
-  }
-
-  expect slot == 24
-  kept
 }
 
 test "a dry week before the storm spends no bottle" with scenarios {
@@ -653,13 +614,15 @@ test "a wrong --start, --stop or --hold is refused by name" with scenarios {
 test "the levels are rounded like the flow, and may be at either end of their range"
     with scenarios {
   with_tool(() => {
-    for (options, input, storm) in [
-      ("--start 1.0004 --hold 0", "0,0.9995\n3,0.9995\n4,0.9994", "1 0:01 0:04"),
-      ("--start 1.0005 --stop 0.9995 --hold 0", "0,1\n2,1\n3,1.0005\n6,1\n7,0.999", "1 0:03 0:07"),
-      ("--start 0.001", "0,0.001\n4,0.001\n5,0\n99,0", "1 0:01 1:05"),
-      ("--start 100000 --hold 10080", "0,100000\n4,100000\n5,0\n20000,0", "1 0:01 168:05"),
+    for (options, input, began, ended) in [
+      ("--start 1.0004 --hold 0", "0,0.9995\n3,0.9995\n4,0.9994", 1, 4),
+      ("--start 1.0005 --stop 0.9995 --hold 0", "0,1\n2,1\n3,1.0005\n6,1\n7,0.999", 3, 7),
+      ("--start 0.001", "0,0.001\n4,0.001\n5,0\n99,0", 1, 65),
+      ("--start 100000 --hold 10080", "0,100000\n4,100000\n5,0\n20000,0", 1, 10_085),
     ] {
-      expect words(run_command("{options} --leaves 0", input).stdout.lines()[27]).starts_with(storm)
+      expect run_sampler("{options} --leaves 0", input).storms is [storm]
+        and storm.began == began
+        and storm.ended == ended
     }
   })
 }
@@ -742,7 +705,7 @@ test "a total that ends in half a m³ keeps its rounding" with scenarios {
       ("0,2.95\n191,0\n243,0.43\n291,0\n", 18_194),
       ("0,0.79\n4,0.33\n11,2.77\n62,0\n90,4.05\n", 8425),
     ] {
-      expect run_command("", input).stdout.contains("Flow: {total} m3 in all")
+      expect run_sampler("", input).flow.starts_with("Flow: {total} m3 in all")
     }
   })
 }
@@ -784,8 +747,12 @@ test "--verbose prints when storms begin and end" with scenarios {
 test "--verbose prints a storm's end after the sample at that wake" with scenarios {
   with_tool(() => {
     options = "-v --start 1 --hold 0 --interval 200 --leaves 0"
-    expect run_command(options, input: "0,1\n4,1\n5,0.5").stdout.lines()[2..4]
-      == ["0:05 bottle 2: good, 200 mL in 25.7 turns at a lift of 4.6 m", "0:05 storm 1 ended"]
+    expect run_sampler(options, input: "0,1\n4,1\n5,0.5").events == [
+      "0:01 storm 1 began",
+      "0:01 bottle 1: good, 200 mL in 25.3 turns at a lift of 4.5 m",
+      "0:05 bottle 2: good, 200 mL in 25.7 turns at a lift of 4.6 m",
+      "0:05 storm 1 ended",
+    ]
   })
 }
 
@@ -1013,8 +980,9 @@ test "a first flush may fill nine tenths of its bottle" with scenarios {
   (bottle, flush) = each((100, 90), (1000, 900), (11_112, 10_000))
   with_tool(() => {
     options = "--start 1 --dose 50 --flush {flush} --bottle {bottle} --leaves 0"
-    row = run_command("steady.csv {options}").stdout.lines()[1].words().list()
-    expect row[3..8] == ["flush", "1", "0", "0", "{flush}"] and number(row[8]) < bottle
+    row = run_sampler("steady.csv {options}").bottle(1)
+    expect row.is_flush() and row.good == 1 and row.interrupted == 0 and row.missed == 0
+    expect row.estimated_ml == flush and row.actual_ml < bottle
   })
 }
 
@@ -1037,17 +1005,12 @@ test "whatever the two sizes and the battery, each good dose has its own size an
   with_tool(() => {
     settings = "--start 1 --hold 0 --interval 600 --dose {dose} --flush {flush} --bottle {bottle}"
     site = "--hose 10 --height {lift}e-1 --battery {battery} --leaves {leaves} --seed {seed}"
-    result = run_command("{settings} {site}", input: "0,1\n30,1\n31,0\n59,0\n60,1\n90,1")
-    expect result.exit_code == 0
-
-    for line in result.stdout.lines()[1..=24] {
-      row = line.words().list()
-      (good, interrupted, actual_ml) = (number(row[4]), number(row[5]), number(row[8]))
-      expect actual_ml <= bottle
-      if interrupted > 0 { continue }
-      asked_ml = good * if row[3] == "flush" { flush } else { dose }
-      expect number(row[7]) == asked_ml
-      expect is_accurate(F64(actual_ml), asked_ml, doses: good)
+    output = run_sampler("{settings} {site}", input: "0,1\n30,1\n31,0\n59,0\n60,1\n90,1")
+    for row in output.bottles {
+      expect row.actual_ml <= bottle
+      if row.interrupted > 0 { continue }
+      asked_ml = row.good * if row.is_flush() { flush } else { dose }
+      expect row.estimated_ml == asked_ml and is_accurate(F64(row.actual_ml), asked_ml, row.good)
     }
   })
 }
@@ -1102,16 +1065,15 @@ test "storms and their bottles are just as a plain model has them" (
     if flush_ml is some(ml) { trigger += " --flush {ml}" }
     settings = "--hose {hose} --dose 100 --bottle {120 * doses_per_bottle} --interval {interval_m3}"
     site = "--height 0 --leaves {leaves} --seed {seed} --battery {battery}"
-    lines =
-      run_command("{trigger} {settings} {site}", input).stdout.lines().map(line => words(line))
-    for slot in 0..24 {
-      row = lines[slot + 1].words().list()
-      expect "{row[3..7].join(" ")} {row[8]}" == model.bottle_row(slot)
+    output = run_sampler("{trigger} {settings} {site}", input)
+    for slot, row in output.bottles {
+      expect "{row.every_m3} {row.good} {row.interrupted} {row.missed} {row.actual_ml}"
+        == model.bottle_row(slot)
     }
 
-    expect lines[26..lines.size - 4] == model.storm_list()
-    expect lines[lines.size - 3] == model.ending()
-    expect lines[lines.size - 2].contains(", {model.covered_m3()} m3 of it covered")
+    expect output.storm_list == model.storm_list()
+    expect output.ending == model.ending()
+    expect output.flow.contains(", {model.covered_m3()} m3 of it covered")
   })
 }
 
@@ -1130,24 +1092,18 @@ test "however a run ends, the list of storms is true of the record, up to the ti
   with_tool(() => {
     settings = "--start {start}e-3 --hold {hold} --interval {interval} --dose 100 --bottle 120"
     site = "--hose {hose} --height 0 --battery {battery}"
-    lines = run_command("{settings} {site}", input).stdout.lines()
-    list = lines[26..lines.size - 4]
-    stopped = minute_in(lines[lines.size - 3])
-    if list[0].starts_with("No storm began") {
-      until = if list[0].contains("before the sampler stopped") { stopped } else { flows.size }
+    output = run_sampler("{settings} {site}", input)
+    if output.storms.is_empty() {
+      says_it_stopped = output.storm_list == ["No storm began before the sampler stopped."]
+      until = if says_it_stopped { output.stopped() } else { flows.size }
       expect until is some(minute) and flows[1..minute].all(flow => flow < start)
     }
 
-    for at, line in list {
-      row = line.words().list()
-      if row[0].to_int() is none { continue }
-      began = minute_in(row[1]) else panic("a storm has a beginning")
-      until = minute_in(row[2]) else minute_in(list.get(at + 1) else "")
-      expect until is not none
-
+    for storm in output.storms {
+      until = storm.ended else storm.counted_until else panic("no time is given for this storm")
       var liters = 0
-      for minute in began..(until else began) { liters += 30 * (flows[minute] + flows[minute + 1]) }
-      expect number(row[4]) == (liters + 500) / 1000
+      for minute in storm.began..until { liters += 30 * (flows[minute] + flows[minute + 1]) }
+      expect storm.flow_m3 == (liters + 500) / 1000
     }
   })
 }
