@@ -8,12 +8,8 @@ import ./tests/output { printed, run_sampler }
 // 60 m³ a minute for half an hour.
 const steady = "minute,flow\n0,1\n30,1\n"
 
-fn with_tool(scene: fn()) {
+pub fn with_tool(scene: fn()) {
   scenarios.run(main, autostart: false, files: [("steady.csv", steady)], scene)
-}
-
-fn refusal(exit_code: Int, message: Str) -> CommandResult {
-  CommandResult { exit_code, stderr: "sampler: {message}\n" }
 }
 
 test "every bottle is listed, with its times and contents" with scenarios {
@@ -163,109 +159,6 @@ test "the report lists just the samples that fell due" (
   })
 }
 
-test "a bad record is refused, with its line" with scenarios {
-  with_tool(() => {
-    expect run_command("", input: "# rain\n0,1\n\n5,wet\n")
-      == refusal(1, "line 4: the flow has to be a number from 0 to 100000")
-    expect run_command("-", input: "5,1\n5,2\n")
-      == refusal(1, "line 2: the minute has to be later than the one before")
-    expect run_command("", input: "minute,flow\n") == refusal(1, "the record has no readings")
-    expect run_command("x") == refusal(2, "\"x\": no such file or folder")
-  })
-}
-
-const inner_cr = "there's a CR inside the line, and lines must end with LF or CR LF"
-
-test "a CR inside a line is refused, even in a comment" with scenarios {
-  with_tool(() => {
-    for (input, line) in [
-      ("0,1 # a\r10,1\r20,5\r", 1),
-      ("0,1\n10,1 # gauge\r20,5\r30,5\n", 2),
-      ("0,1\r10,1\r", 1),
-      ("0,1\n\n# gauge\r10,1\n", 3),
-      ("minute,flow # gauge\r0,1\n10,1\n", 1),
-      ("0,\r1\n", 1),
-      ("0,1 \r # gauge\n", 1),
-    ] {
-      expect run_command("", input) == refusal(1, "line {line}: {inner_cr}")
-    }
-  })
-}
-
-test "a CR at either end of a line is ignored" with scenarios {
-  input = "# gauge 7\r\nminute,flow\r\n0,1 # a\r\r\n\r10,1\r\n20,5\r\n30,5 # last\r"
-  options = "--leaves 0"
-  with_tool(() => {
-    expect printed(options, input) == """
-      Bottle  First  Last  Every m3  Good  Interrupted  Missed  Estimated mL  Actual mL
-           1   0:14  0:26      1000     4            0       0           800        799
-           2   0:29  0:29      1000     1            0       0           200        200
-
-      The record ended with 23 of the bottles still open.
-      Flow: 5400 m3 in all, 5000 m3 of it covered by good doses.
-      Battery: 143 of 7000 mAh used.
-
-      """
-  })
-}
-
-table Remark | text: Str {
-  bare       | ""
-  inline     | " # gauge"
-  below      | "\n# gauge"
-  empty      | "#"
-}
-
-table LineEnd | text: Str {
-  lf          | "\n"
-  cr_lf       | "\r\n"
-  cr          | "\r"
-  cr_cr_lf    | "\r\r\n"
-  lf_cr       | "\n\r"
-  spaced_cr   | " \r\t"
-  spaced_lf   | "\r \n \r "
-}
-
-test "however its lines end, a record's readings are all used, or a line is refused" (
-  endings: [(Remark, LineEnd); 4],
-) with scenarios {
-  var input = "", plain = "", joined_line: Int? = none
-  for at, (remark, line_end) in endings {
-    reading = "{10 * at},{at * at + 1}"
-    plain += "{reading}\n"
-    input += "{reading}{remark.text}{line_end.text}"
-    if at < 3 and not line_end.text.has('\n') and joined_line is none {
-      joined_line = input.count("\n") + 1
-    }
-  }
-
-  with_tool(() => {
-    expect run_command("", input)
-      == if joined_line is some(line) {
-        refusal(1, "line {line}: {inner_cr}")
-      } else {
-        run_command("", plain)
-      }
-  })
-}
-
-test "after a mistake, the samples so far are printed but the table isn't" with scenarios {
-  with_tool(() => {
-    result = run_command("-v --leaves 0", input: "0,1\n20,1\n20,2\n")
-    expect result.exit_code == 1 and result.stdout.lines().size == 1
-    expect result.stdout.starts_with("0:17 bottle 1: good")
-  })
-}
-
-test "a line may have 65,536 bytes with its ending, and no more" with scenarios {
-  with_tool(() => {
-    comment = "#".repeat(65_535)
-    expect run_command("", input: "0,1\n{comment}\n").exit_code == 0
-    expect run_command("", input: "0,1\n{comment}#\n")
-      == refusal(2, "\"standard input\": line 2 is too long")
-  })
-}
-
 test "output that's lost is reported" with scenarios {
   options = each("", "-v")
   with_tool(() => {
@@ -275,30 +168,6 @@ test "output that's lost is reported" with scenarios {
     process.close_input()
     expect process.wait_for_exit(1s) == 3
     expect process.stderr().starts_with("sampler: the output is incomplete")
-  })
-}
-
-test "the whole help is printed, and nothing is run" with scenarios {
-  options = each("--help", "-h", "steady.csv -vh")
-  with_tool(() => {
-    result = run_command(options)
-    expect result.exit_code == 0 and result.stderr == ""
-    expect result.stdout.starts_with("usage: sampler [options] [RECORD]\nRuns a simulated")
-    expect result.stdout.ends_with("as it happens\n  -h, --help\n")
-  })
-}
-
-test "settings that can't work are refused" with scenarios {
-  with_tool(() => {
-    for (options, message) in [
-      ("--dose 901", "--dose is more than nine tenths of --bottle"),
-      ("--height 8.1", "--hose is too short to reach down --height"),
-      ("--height nan", "--height"),
-      ("--interval 0", "--interval"),
-    ] {
-      result = run_command("steady.csv {options}")
-      expect result.exit_code == 2 and result.stdout == "" and result.stderr.contains(message)
-    }
   })
 }
 
@@ -587,27 +456,6 @@ test "a sampler that stops before any storm doesn't say that there was none" wit
       Battery: 0 of 890 mAh used.
 
       """
-  })
-}
-
-test "a wrong --start, --stop or --hold is refused by name" with scenarios {
-  with_tool(() => {
-    for (options, message) in [
-      ("--start 1 --stop 1.5", "--stop is more than --start"),
-      ("--start 1.0001 --stop 1.0002", "--stop is more than --start"),
-      ("--stop 1", "--stop needs --start"),
-      ("--hold 60", "--hold needs --start"),
-      ("--start 0.0009", "--start must be"),
-      ("--start 100000.1", "--start must be"),
-      ("--start nan", "--start has to be"),
-      ("--start 1 --stop 0", "--stop must be"),
-      ("--start 1 --hold -1", "--hold must be"),
-      ("--start 1 --hold 1.5", "--hold has to be"),
-      ("--start 1 --hold 10081", "--hold must be"),
-    ] {
-      result = run_command("steady.csv {options}")
-      expect result.exit_code == 2 and result.stdout == "" and result.stderr.contains(message)
-    }
   })
 }
 
@@ -960,22 +808,6 @@ test "a storm that ends as the bottles run out is listed as ended" with scenario
   })
 }
 
-test "a wrong --flush is refused by name" with scenarios {
-  with_tool(() => {
-    for (options, message) in [
-      ("--flush 500", "--flush needs --start"),
-      ("--start 1 --flush 49", "--flush must be"),
-      ("--start 1 --flush 10001 --bottle 20000", "--flush must be"),
-      ("--start 1 --flush 200.5", "--flush has to be"),
-      ("--start 1 --flush 901", "--flush is more than nine tenths of --bottle"),
-      ("--start 1 --flush 900 --bottle 999", "--flush is more than nine tenths of --bottle"),
-    ] {
-      result = run_command("steady.csv {options}")
-      expect result.exit_code == 2 and result.stdout == "" and result.stderr.contains(message)
-    }
-  })
-}
-
 test "a first flush may fill nine tenths of its bottle" with scenarios {
   (bottle, flush) = each((100, 90), (1000, 900), (11_112, 10_000))
   with_tool(() => {
@@ -984,10 +816,6 @@ test "a first flush may fill nine tenths of its bottle" with scenarios {
     expect row.is_flush() and row.good == 1 and row.interrupted == 0 and row.missed == 0
     expect row.estimated_ml == flush and row.actual_ml < bottle
   })
-}
-
-test "--help lists --flush" with scenarios {
-  with_tool(() => { expect run_command("--help").stdout.contains("--flush ML") })
 }
 
 type Decimeters = Int where 0 <= it <= 90
