@@ -2,6 +2,8 @@
 
 pub type Percent = Int where 0 <= it <= 100
 pub type SmallDose = Int where 50 <= it <= 300
+pub type ShortInterval = Int where 20 <= it <= 200
+pub type SmallBattery = Int where 1 <= it <= 3000
 
 // A minute as the report should give it, or a dash for none.
 pub fn clock(minute: Int?) -> Text {
