@@ -1,8 +1,8 @@
 // A slow, plain sampler that waits for storms, written from the rules and not from the firmware. It
 // keeps every wake and every sample, and shares only the machine and the taking of one sample.
-import ../firmware/cycle { Recipe, take_sample }
-import ../firmware/rig { Rig }
-import ../simulation/machine { Machine }
+import /src/firmware/cycle { Recipe, take_sample }
+import /src/firmware/rig { Rig }
+import /src/simulation/machine { Machine }
 import ./helpers { clock }
 
 // Flows and levels are in liters a second.
