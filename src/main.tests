@@ -5,8 +5,12 @@ import server/scenarios { start_command }
 // 60 m³ a minute for half an hour.
 const steady = "minute,flow\n0,1\n30,1\n"
 
+const storm: [u8] = embed "../records/storm.csv"
+
+// The computer has two records: steady.csv and records/storm.csv.
 pub fn with_tool(scene: fn()) {
-  scenarios.run(main, autostart: false, files: [("steady.csv", steady)], scene)
+  files = [("steady.csv", steady.bytes), ("records/storm.csv", storm)]
+  scenarios.run(main, autostart: false, files: files, scene)
 }
 
 test "output that's lost is reported" with scenarios {

@@ -8,7 +8,7 @@ import /src/simulation/machine { Leaves }
 import /src/simulation/record
 import /src/simulation/station { Site, Station }
 import ./helpers { ShortInterval, SmallDose, clock, is_accurate }
-import ./output { run_sampler }
+import ./output { printed, run_sampler }
 
 test "every bottle is listed, with its times and contents" with scenarios {
   with_tool(() => {
@@ -19,6 +19,41 @@ test "every bottle is listed, with its times and contents" with scenarios {
     expect output.bottle(24).text() == "24 - - 4800 0 0 0 0 0"
     expect output.ending == "The record ended with 23 of the bottles still open."
     expect output.flow == "Flow: 1800 m3 in all, 1800 m3 of it covered by good doses."
+  })
+}
+
+test "the interval doubles as bottles run short, so that they last the storm" with scenarios {
+  options = "records/storm.csv --interval 2000 --leaves 0"
+  with_tool(() => {
+    expect printed(options) == """
+      Bottle  First   Last  Every m3  Good  Interrupted  Missed  Estimated mL  Actual mL
+           1   2:34   4:10      2000     4            0       0           800        799
+           2   4:22   4:47      2000     4            0       0           800        797
+           3   4:54   5:11      2000     4            0       0           800        800
+           4   5:16   5:29      2000     4            0       0           800        798
+           5   5:33   5:43      2000     4            0       0           800        798
+           6   5:46   5:55      2000     4            0       0           800        797
+           7   5:58   6:07      2000     4            0       0           800        800
+           8   6:10   6:19      2000     4            0       0           800        800
+           9   6:21   6:30      2000     4            0       0           800        798
+          10   6:33   6:42      2000     4            0       0           800        797
+          11   6:46   6:56      2000     4            0       0           800        797
+          12   6:59   7:10      2000     4            0       0           800        798
+          13   7:17   7:44      4000     4            0       0           800        800
+          14   7:54   8:30      4000     4            0       0           800        797
+          15   8:44   9:37      4000     4            0       0           800        797
+          16   9:59  11:15      4000     4            0       0           800        798
+          17  11:38  12:32      4000     4            0       0           800        800
+          18  12:48  13:39      4000     4            0       0           800        798
+          19  14:23  18:03      8000     4            0       0           800        798
+          20  20:06  31:46      8000     4            0       0           800        799
+          21  38:41  47:58      8000     2            0       0           400        398
+
+      The record ended with 4 of the bottles still open.
+      Flow: 272025 m3 in all, 272000 m3 of it covered by good doses.
+      Battery: 2410 of 7000 mAh used.
+
+      """
   })
 }
 
@@ -53,6 +88,33 @@ test "--verbose prints each sample, however it went" with scenarios {
   })
 }
 
+test "samples are missed until the creek rises within reach" with scenarios {
+  input = "0,0.5\n30,0.5\n40,16\n50,16\n"
+  options = "- --hose 12 --height 10 --interval 950 --verbose --leaves 0"
+  with_tool(() => {
+    expect printed(options, input) == """
+      0:31 bottle 1: missed, no water drawn
+      0:35 bottle 1: good, 200 mL in 46.1 turns at a lift of 8.6 m
+      0:37 bottle 1: good, 200 mL in 43.9 turns at a lift of 8.3 m
+      0:39 bottle 1: good, 200 mL in 42.2 turns at a lift of 8.1 m (1 more missed, too close together)
+      0:41 bottle 1: good, 200 mL in 41.4 turns at a lift of 8.0 m (1 more missed, too close together)
+      0:43 bottle 2: good, 200 mL in 41.5 turns at a lift of 8.0 m (1 more missed, too close together)
+      0:45 bottle 2: good, 200 mL in 41.6 turns at a lift of 8.0 m (1 more missed, too close together)
+      0:47 bottle 2: good, 200 mL in 41.7 turns at a lift of 8.0 m (1 more missed, too close together)
+      0:49 bottle 2: good, 200 mL in 41.7 turns at a lift of 8.0 m (1 more missed, too close together)
+      Bottle  First  Last  Every m3  Good  Interrupted  Missed  Estimated mL  Actual mL
+           1   0:35  0:41       950     4            0       3           800        799
+           2   0:43  0:49       950     4            0       4           800        799
+           3      -     -       950     0            0       1             0          0
+
+      The record ended with 22 of the bottles still open.
+      Flow: 15450 m3 in all, 7600 m3 of it covered by good doses.
+      Battery: 491 of 7000 mAh used.
+
+      """
+  })
+}
+
 test "an interrupted dose is never printed as good" {
   sample = sampler.Sample {
     minute: 61,
@@ -79,6 +141,31 @@ test "an interrupted dose isn't listed as good, and covers no flow" with scenari
     expect output.bottle(1).text() == "1 0:05 0:15 300 2 1 0 644 643"
     expect output.bottle(2).text() == "2 0:20 0:20 300 1 0 1 300 300"
     expect output.flow == "Flow: 1500 m3 in all, 900 m3 of it covered by good doses."
+  })
+}
+
+test "among thick leaves, each sample is listed as it went" with scenarios {
+  input = "0,1\n40,1\n"
+  options = "--interval 300 --dose 300 --leaves 80 --seed 1 --verbose"
+  with_tool(() => {
+    expect printed(options, input) == """
+      0:05 bottle 1: interrupted, 152 mL in 19.7 turns at a lift of 4.5 m
+      0:10 bottle 1: missed, no water drawn
+      0:15 bottle 1: missed, no water drawn
+      0:20 bottle 1: missed, no water drawn
+      0:25 bottle 1: good, 300 mL in 37.5 turns at a lift of 4.5 m
+      0:30 bottle 1: good, 300 mL in 37.5 turns at a lift of 4.5 m
+      0:35 bottle 2: good, 300 mL in 37.5 turns at a lift of 4.5 m
+      0:40 bottle 2: interrupted, 90 mL in 12.1 turns at a lift of 4.5 m
+      Bottle  First  Last  Every m3  Good  Interrupted  Missed  Estimated mL  Actual mL
+           1   0:05  0:30       300     2            1       3           752        750
+           2   0:35  0:40       300     1            1       0           390        388
+
+      The record ended with 23 of the bottles still open.
+      Flow: 2400 m3 in all, 900 m3 of it covered by good doses.
+      Battery: 442 of 7000 mAh used.
+
+      """
   })
 }
 

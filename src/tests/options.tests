@@ -29,6 +29,7 @@ fn expect_refused(cases: [(Str, Str)]) {
 test "settings that can't work are refused" with scenarios {
   expect_refused([
     ("--dose 901", "--dose is more than nine tenths of --bottle"),
+    ("--dose 451 --bottle 500", "--dose is more than nine tenths of --bottle"),
     ("--height 8.1", "--hose is too short to reach down --height"),
     ("--height nan", "--height"),
     ("--interval 0", "--interval"),

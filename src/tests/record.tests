@@ -14,6 +14,8 @@ test "a bad record is refused, with its line" with scenarios {
     expect run_command("-", input: "5,1\n5,2\n")
       == refusal(1, "line 2: the minute has to be later than the one before")
     expect run_command("", input: "minute,flow\n") == refusal(1, "the record has no readings")
+    expect run_command("", input: "# the gauge was dry\nminute,flow\n")
+      == refusal(1, "the record has no readings")
     expect run_command("x") == refusal(2, "\"x\": no such file or folder")
   })
 }
@@ -23,6 +25,20 @@ test "after a mistake, the samples so far are printed but the table isn't" with 
     result = run_command("-v --leaves 0", input: "0,1\n20,1\n20,2\n")
     expect result.exit_code == 1 and result.stdout.lines().size == 1
     expect result.stdout.starts_with("0:17 bottle 1: good")
+  })
+}
+
+test "a mistake's line number counts the heading and blank lines" with scenarios {
+  with_tool(() => {
+    expect run_command("-v --leaves 0", input: "minute,flow\n0,2\n\n20,2\n15,3\n")
+      == CommandResult {
+        ..refusal(1, "line 5: the minute has to be later than the one before"),
+        stdout: """
+          0:09 bottle 1: good, 200 mL in 24.8 turns at a lift of 4.3 m
+          0:17 bottle 1: good, 200 mL in 24.8 turns at a lift of 4.3 m
+
+          """,
+      }
   })
 }
 

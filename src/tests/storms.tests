@@ -266,13 +266,11 @@ test "a storm that ends as the bottles run out is listed as ended" with scenario
   })
 }
 
-// The readings in records/storm.csv, which has two storms with `--start 3`.
-const sample_storm = "0,0.2\n120,0.2\n180,0.5\n240,1.8\n300,5.5\n345,10.5\n375,12\n420,9.5\n480,5.8\n570,3.2\n660,2.4\n720,3.6\n765,4.4\n840,3\n960,1.7\n1200,0.9\n1560,0.5\n2160,0.3\n2880,0.2\n"
-
+// records/storm.csv has two storms with `--start 3`.
 test "a storm that outlasts the bottles says how far its flow is counted" with scenarios {
-  options = "--start 3 --dose 750 --leaves 0"
+  options = "records/storm.csv --start 3 --dose 750 --leaves 0"
   with_tool(() => {
-    expect printed(options, sample_storm) == """
+    expect printed(options) == """
       Bottle  First  Last  Every m3  Good  Interrupted  Missed  Estimated mL  Actual mL
            1   4:20  4:20     flush     1            0       0           750        748
            2   4:26  4:26      1000     1            0       0           750        750
@@ -333,9 +331,9 @@ test "a storm in which the battery stops the sampler has no end" with scenarios 
 }
 
 test "a sampler that stops before any storm doesn't say that there was none" with scenarios {
-  options = "--start 3 --bottle 12000 --battery 890 --flush 10000 --leaves 0"
+  options = "records/storm.csv --start 3 --bottle 12000 --battery 890 --flush 10000 --leaves 0"
   with_tool(() => {
-    expect printed(options, sample_storm) == """
+    expect printed(options) == """
       Bottle  First  Last  Every m3  Good  Interrupted  Missed  Estimated mL  Actual mL
 
       No storm began before the sampler stopped.
