@@ -132,11 +132,11 @@ fn print(text: Str) {
 }
 
 fn run(options: Options) {
-  var site = set_up(options), line_number = 0
+  var station = set_up(options), line_number = 0
   io.reader_or_stdin(options.record?.path()).each_line(max_line_bytes, line => {
     line_number += 1
     reading = record.parse_line(line) else return
-    site.play(reading, event => if options.verbose { print(report.event_line(event)) })
+    station.play(reading, event => if options.verbose { print(report.event_line(event)) })
   }) catch e {
     fail match e {
       record.Problem(problem) => Failure.bad_line(line_number, problem)
@@ -145,9 +145,9 @@ fn run(options: Options) {
     }
   }
 
-  if site.latest is none { fail Failure.no_readings }
-  site.finish()
-  print(report.summary(site))
+  if station.latest is none { fail Failure.no_readings }
+  station.finish()
+  print(report.summary(station))
 }
 
 fn main() -> u8 {

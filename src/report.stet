@@ -81,7 +81,7 @@ fn storm_row(number: Int, storm: Storm) -> List<Text> {
 fn counted_until(station: Station) -> Size {
   match station.sampler.status {
     :sampling => station.latest?.minute else panic("a record with a storm has readings")
-    :bottles_full(minute) | :battery_low(minute) => minute
+    :out_of_bottles(minute) | :battery_low(minute) => minute
   }
 }
 
@@ -109,13 +109,13 @@ fn tables(station: Station) -> Text {
 fn ending(station: Station) -> Text {
   match station.sampler.status {
     :sampling => "The record ended with {rig.bottle_count - station.sampler.rack.closed} of the bottles still open."
-    :bottles_full(minute) => "The bottles ran out at {clock(minute)}."
+    :out_of_bottles(minute) => "The bottles ran out at {clock(minute)}."
     :battery_low(minute) => "The battery was too low for another sample at {clock(minute)}."
   }
 }
 
 // Each good dose but a first flush stands for one interval of the creek's flow.
-fn sampled_m3(station: Station) -> Int {
+fn covered_m3(station: Station) -> Int {
   var total = 0
   for slot, bottle in station.sampler.rack.bottles {
     if bottle.is_flush { continue }
@@ -130,7 +130,7 @@ pub fn summary(station: Station) -> Text {
   """
     {tables(station)}
     {ending(station)}
-    Flow: {total_m3} m3 in all, {sampled_m3(station)} m3 of it covered by good doses.
+    Flow: {total_m3} m3 in all, {covered_m3(station)} m3 of it covered by good doses.
     Battery: {station.machine.used_mah.to_fixed(0)} of {station.machine.battery_mah} mAh used.
 
     """

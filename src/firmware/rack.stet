@@ -1,4 +1,4 @@
-// The record of what's in each bottle. They're filled one after another.
+// Keeps track of what's in each bottle. They're filled one after another.
 import ./cycle { Dose }
 import ./gauge { DoseMl }
 import ./rig { Slot, bottle_count }

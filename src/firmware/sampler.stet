@@ -17,7 +17,10 @@ pub data Settings {
   trigger: Trigger? = none,  // With none, it samples all the time and knows of no storms.
 } where max(dose_ml, flush_ml else dose_ml) <= rack.fill_line_ml(capacity_ml)
 
-pub type Status = sampling | bottles_full(minute: Size) | battery_low(minute: Size)
+pub type Status =
+  | sampling
+  | out_of_bottles(minute: Size)  // Every bottle is closed, however little it holds.
+  | battery_low(minute: Size)
 
 pub data Sample {
   minute: Size,
@@ -125,10 +128,10 @@ pub fn Sampler.wake(edit self) -> Sample? {
     last Rig.read_battery() returned charge and charge >= recipe.max_charge() + rig.max_sleep_charge
   }
 
-  // It stops only for a low battery or a full rack, and then powers down for good.
+  // It stops only when the battery is low or every bottle is closed, and then powers down for good.
   claim if old @status is :sampling {
     (@status is :battery_low(_)) == is_battery_low(old @hose, next_ml(old self))
-      and (@status is :bottles_full(_)) == (@rack.closed == bottle_count)
+      and (@status is :out_of_bottles(_)) == (@rack.closed == bottle_count)
       and (@status is not :sampling) == (Rig.power_down called)
   } else {
     @status == old @status and take_sample never called
@@ -330,7 +333,7 @@ pub fn Sampler.wake(edit self) -> Sample? {
     @rack.record_missed(if dose is none { skipped + 1 } else { skipped })
     if dose is some(poured) {
       @rack.record_dose(poured, minute)
-      if poured.is_good and @log.is_under_way() { @log.record_covered(@pacer.interval_m3(slot)) }
+      if poured.is_good and @log.is_under_way() { @log.add_covered(@pacer.interval_m3(slot)) }
     }
 
     sample = Sample { minute, slot, dose, skipped }
@@ -346,13 +349,13 @@ pub fn Sampler.wake(edit self) -> Sample? {
     @rack.close_if_used()
   }
 
-  if @rack.open_slot() is none { @stop(:bottles_full(minute)) }
+  if @rack.open_slot() is none { @stop(:out_of_bottles(minute)) }
   sample
 }
 
-// Brings the record up to date when the bottles are collected. Samples may have fallen due while
-// the last one was being taken, and no wake will come to count them.
-pub fn Sampler.close_record(edit self) {
+// Brings the rack and the storm log up to date as the bottles are collected. Samples may have
+// fallen due while the last one was being taken, and no wake will come to count them.
+pub fn Sampler.collect_bottles(edit self) {
   // **Every whole interval that's left on the meter is a missed sample,** unless it's between
   // storms, and nothing else changes.
   claim if @status is :sampling and not (old self).is_waiting() {
@@ -393,7 +396,7 @@ fn Sampler.is_waiting(self) -> Bool { @watch is not none and not @log.is_under_w
 // Returns how many samples have fallen due for that bottle, and brings any storm up to date.
 fn take_due(edit pacer: Pacer, edit log: StormLog, slot: Slot, metered: Liters) -> Size {
   due = pacer.take_due(slot, metered)
-  if log.is_under_way() { log.record_flow(metered, due, slot) }
+  if log.is_under_way() { log.note_meter(metered, due, slot) }
   due
 }
 

@@ -45,7 +45,7 @@ test "in a steady flow the gaps double with 12, 6, 3 and 1 bottles left, and the
       + List.filled(6, 40)
       + List.filled(4, 80)
       + List.filled(2, 160)
-  expect sampler.status == :bottles_full(1360)
+  expect sampler.status == :out_of_bottles(1360)
   expect machine.poured_ml.all(ml => 798.0 <= ml <= 802.0)
 }
 
@@ -72,7 +72,7 @@ test "before a storm, no sample falls due however much water passes" {
   var sampler = Sampler(stormy), machine = Machine(8)
   expect sampler.wake_at(edit machine, minute: 1, flow: 1.999, m3: 500) is none
   machine.add_flow(500_000.0)
-  with Rig = edit machine { sampler.close_record() }
+  with Rig = edit machine { sampler.collect_bottles() }
   expect Rig.set_pump never called and sampler.log.count == 0
   expect not sampler.rack.bottles.any(bottle => bottle.is_used())
 }
@@ -129,7 +129,7 @@ test "a storm that ends in the last bottle runs the bottles out, whether it fill
     _ = sampler.wake_at(edit machine, minute: 100 * storm + 15, flow: 0.0, m3)
   }
 
-  expect sampler.status == :bottles_full(2215) and sampler.log.all()[22].ended == 2215
+  expect sampler.status == :out_of_bottles(2215) and sampler.log.all()[22].ended == 2215
   expect sampler.rack.bottles[23].good == 1 and Rig.power_down.calls.size == 1
 }
 
@@ -142,7 +142,7 @@ test "a storm's end runs the bottles out even at a wake that takes no sample" {
     expect sampler.wake_at(edit machine, minute: 100 * storm + 15, flow: 0.0, m3: 0) is none
   }
 
-  expect sampler.status == :bottles_full(2215) and sampler.log.all()[22].ended == 2215
+  expect sampler.status == :out_of_bottles(2215) and sampler.log.all()[22].ended == 2215
 }
 
 test "each storm's first flush has its own size, and every other dose keeps the usual one" {

@@ -1,4 +1,4 @@
-// The record of each storm. Every storm takes a bottle for its first flush, so there can't be more
+// The log of storms. Every storm takes a bottle for its first flush, so there can't be more
 // storms than bottles.
 import ./rig { Liters, Slot, bottle_count }
 
@@ -43,7 +43,7 @@ pub fn StormLog.begin(edit self, minute: Size, flush_slot: Slot, metered: Liters
 }
 
 // Notes a reading of the flow meter, and the samples that it made due for that bottle.
-pub fn StormLog.record_flow(edit self, metered: Liters, due: Size, slot: Slot) {
+pub fn StormLog.note_meter(edit self, metered: Liters, due: Size, slot: Slot) {
   require @is_under_way()
 
   edit storm = @storms[@count - 1]
@@ -51,7 +51,7 @@ pub fn StormLog.record_flow(edit self, metered: Liters, due: Size, slot: Slot) {
   if due > 0 { storm.last_slot = slot }
 }
 
-pub fn StormLog.record_covered(edit self, m3: Size) {
+pub fn StormLog.add_covered(edit self, m3: Size) {
   require @is_under_way()
 
   @storms[@count - 1].covered_m3 += m3

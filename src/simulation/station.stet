@@ -75,7 +75,7 @@ pub fn Station.play<E>(edit self, to: Reading, on_event: fn(Event) fails E) {
 
 // Call this after the last reading. It takes no sample, since the creek isn't known beyond that.
 pub fn Station.finish(edit self) {
-  with Rig = edit @machine { @sampler.close_record() }
+  with Rig = edit @machine { @sampler.collect_bottles() }
 }
 
 // The creek holds its level for the minute or two that a sample takes.

@@ -42,7 +42,7 @@ test "time can't stand still or run backward" {
 type Spent = Int where 0 <= it < 7000
 
 // The machine also panics if the arm moves at the wrong time, or the battery dies.
-test "in any storm, the record matches the bottles and none overflows" (
+test "in any storm, the rack matches what was poured and no bottle overflows" (
   hose: HoseMeters,
   dose_ml: SmallDose,
   height_share: Percent,
