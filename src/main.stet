@@ -59,7 +59,8 @@ data Options {
     stop is none or start is not none, "--stop needs --start",
     hold is none or start is not none, "--hold needs --start",
     flush is none or start is not none, "--flush needs --start",
-    (flush else dose) <= rack.fill_line_ml(bottle), "--flush is more than nine tenths of --bottle",
+    not (flush is some(ml) and ml > rack.fill_line_ml(bottle)),
+    "--flush is more than nine tenths of --bottle",
     not (start is some(high) and stop is some(low) and low > high), "--stop is more than --start"
 
 Options is cli.Cli {
@@ -114,8 +115,8 @@ fn set_up(options: Options) -> Station {
       hose: options.hose,
       capacity_ml: options.bottle,
       dose_ml: options.dose,
+      flush_ml: options.flush else options.dose,
       interval_m3: options.interval,
-      flush_ml: options.flush,
       trigger: trigger(options),
     },
     Site {

@@ -12,10 +12,10 @@ pub data Settings {
   hose: HoseMeters,
   capacity_ml: BottleMl,
   dose_ml: DoseMl,
+  flush_ml: DoseMl,
   interval_m3: IntervalM3,
-  flush_ml: DoseMl? = none,  // With none, a first flush is the size of any other dose.
   trigger: Trigger? = none,  // With none, it samples all the time and knows of no storms.
-} where max(dose_ml, flush_ml else dose_ml) <= rack.fill_line_ml(capacity_ml)
+} where max(dose_ml, flush_ml) <= rack.fill_line_ml(capacity_ml)
 
 pub type Status =
   | sampling
@@ -76,7 +76,7 @@ pub type Sampler {
 pub fn Sampler.new(settings: Settings) -> Sampler {
   Sampler {
     hose: settings.hose,
-    rack: Rack(settings.capacity_ml, settings.dose_ml, settings.flush_ml else settings.dose_ml),
+    rack: Rack(settings.capacity_ml, settings.dose_ml, settings.flush_ml),
     pacer: Pacer(settings.interval_m3),
     watch: settings.trigger.map(trigger => Watch(trigger)),
   }

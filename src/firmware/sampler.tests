@@ -1,6 +1,6 @@
 import /src/simulation/machine { Machine }
 
-const usual = Settings { hose: 8, capacity_ml: 1000, dose_ml: 400, interval_m3: 10 }
+const usual = Settings { hose: 8, capacity_ml: 1000, dose_ml: 400, flush_ml: 400, interval_m3: 10 }
 
 fn Sampler.wake_after(edit self, edit machine: Machine, minute: Size, m3: Int) -> Sample? {
   machine.add_flow(F64(m3) * 1000.0)
@@ -121,7 +121,8 @@ test "a wake that finds the battery too low ends no storm, but counts its missed
 }
 
 test "a storm that ends in the last bottle runs the bottles out, whether it fills it or not" {
-  var sampler = Sampler(Settings { ..stormy, dose_ml: each(400, 900) }), machine = Machine(8)
+  dose_ml = each(400, 900)
+  var sampler = Sampler(Settings { ..stormy, dose_ml, flush_ml: dose_ml }), machine = Machine(8)
   for storm in 0..23 {
     _ = sampler.wake_at(edit machine, minute: 100 * storm, flow: 2.0, m3: 0)
     _ = sampler.wake_at(edit machine, minute: 100 * storm + 5, flow: 0.0, m3: 0)

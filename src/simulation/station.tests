@@ -1,7 +1,7 @@
 import /src/firmware/rig { HoseMeters }
 import /src/tests/helpers { Percent, SmallDose, is_accurate }
 
-const usual = Settings { hose: 8, capacity_ml: 1000, dose_ml: 200, interval_m3: 600 }
+const usual = Settings { hose: 8, capacity_ml: 1000, dose_ml: 200, flush_ml: 200, interval_m3: 600 }
 const clean_site = Site { height: 5.0, leaves: 0, seed: 1, battery_mah: 7000 }
 
 fn Station.play_all(edit self, readings: [(Minute, F64)]) -> List<Sample> {
@@ -54,7 +54,7 @@ test "in any storm, the rack matches what was poured and no bottle overflows" (
   battery_mah = 7000 - spent_mah
   height = F64(min(hose, 12) * height_share) / 100.0
   var station = Station(
-    Settings { hose, capacity_ml: 500, dose_ml, interval_m3: 3000 },
+    Settings { hose, capacity_ml: 500, dose_ml, flush_ml: dose_ml, interval_m3: 3000 },
     Site { height, leaves, seed, battery_mah },
   )
   var readings: List<(Minute, F64)> = [(0, 0.0)], minute = 0

@@ -204,7 +204,7 @@ test "the report lists just the samples that fell due" (
 ) with scenarios {
   bottle = 2 * dose + spare_ml
   var model = Station(
-    Settings { hose, capacity_ml: bottle, dose_ml: dose, interval_m3: interval },
+    Settings { hose, capacity_ml: bottle, dose_ml: dose, flush_ml: dose, interval_m3: interval },
     Site { height: F64(hose), leaves, seed, battery_mah: 5000 },
   )
   var samples = List<sampler.Sample>()
