@@ -151,23 +151,26 @@ fn run(options: Options) {
   print(report.summary(station))
 }
 
-fn main() -> u8 {
-  {
-    options = cli.read<Options>("sampler", prints_help: false) catch e {
-      if e.reason is not :help { return cli.report(e) }
-      print(e.help.map(line => "{line.unquoted()}\n").join(""))
-      return 0
-    }
+fn report_failure(failure: Failure) -> u8 {
+  match failure {
+    :bad_line(number, problem) => io.report(1, "sampler: line {number}: {problem.message}")
+    :no_readings => io.report(1, "sampler: the record has no readings")
+    :unreadable(error) => io.report(2, "sampler: {error}")
+    :output_lost(error) => io.report(3, "sampler: the output is incomplete: {error}")
+  }
+}
 
-    run(options)
-  } catch failure {
-    return match failure {
-      :bad_line(number, problem) => io.report(1, "sampler: line {number}: {problem.message}")
-      :no_readings => io.report(1, "sampler: the record has no readings")
-      :unreadable(error) => io.report(2, "sampler: {error}")
-      :output_lost(error) => io.report(3, "sampler: the output is incomplete: {error}")
-    }
+fn print_help(request: cli.Error) -> u8 {
+  help = request.help.map(line => "{line.unquoted()}\n").join("")
+  print(help) catch failure { return report_failure(failure) }
+  0
+}
+
+fn main() -> u8 {
+  options = cli.read<Options>("sampler", prints_help: false) catch e {
+    return if e.reason is :help { print_help(e) } else { cli.report(e) }
   }
 
+  run(options) catch failure { return report_failure(failure) }
   0
 }
