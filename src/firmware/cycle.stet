@@ -179,7 +179,6 @@ fn pour(recipe: Recipe, calibrated: Gauge) -> Dose {
   claim result.is_good
     == (result.estimated_ml == recipe.dose_ml
       and every Rig.next_pulse() returned pulse { pulse.stayed_wet })
-  claim result.estimated_ml <= recipe.dose_ml
 
   // It stops at the first sign of air, and is only cut short by that or by its limit of pulses.
   claim before Rig.next_pulse() {

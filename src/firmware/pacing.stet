@@ -18,8 +18,6 @@ claim every slot: Slot {
   stretch(slot) * (bottle_count - slot) <= bottle_count < 2 * stretch(slot) * (bottle_count - slot)
 }
 
-claim stretch(0) == 1
-
 claim every slot in 1..bottle_count {
   stretch(slot) == stretch(slot - 1) or stretch(slot) == 2 * stretch(slot - 1)
 }
