@@ -82,8 +82,7 @@ pub fn Sampler.new(settings: Settings) -> Sampler {
   }
 }
 
-// Begins or ends a storm if the creek says so, and takes a sample if one is due. If several are, it
-// takes just one, since water that's drawn after a peak would say nothing about the peak.
+// Begins or ends a storm if the creek says so, and takes a sample if one is due.
 pub fn Sampler.wake(edit self) -> Sample? {
   claim never allocates
   claim terminates
@@ -295,62 +294,81 @@ pub fn Sampler.wake(edit self) -> Sample? {
   minute = Rig.read_minute()
   slot = @open_slot()
   metered = Rig.read_flow_meter()
-
-  // Between storms no sample falls due, and the only one that can come is a first flush.
-  (due, dose_ml) = if @is_waiting() {
-    (0, @rack.flush_ml)
-  } else {
-    (take_due(edit @pacer, edit @log, slot, metered), @rack.dose_ml)
-  }
-
-  recipe = Recipe { hose: @hose, dose_ml }
-  if Rig.read_battery() < recipe.max_charge() + rig.max_sleep_charge {
-    @rack.record_missed(due)
+  if not @has_reserve() {
+    if not @is_waiting() { @miss_due_samples(slot, metered) }
     @stop(:battery_low(minute))
     return none
   }
 
-  creek: Creek? = if edit @watch is some(watching) {
-    watching.observe(minute, Rig.read_flow())
+  creek = @watch_creek(minute)
+  sample = if not @is_waiting() {
+    @sample_if_due(minute, slot, metered)
+  } else if creek == :high {
+    @begin_storm(minute, slot, metered)
   } else {
     none
   }
 
-  begins = creek == :high and not @log.is_under_way()
-  ends = creek == :settled and @log.is_under_way()
-  if due == 0 and not begins and not ends { return none }
-
-  var sample: Sample? = none
-  if begins {
-    @log.begin(minute, slot, metered)
-    @pacer.restart(metered)
-    dose = take_sample(recipe, slot)
-    @rack.record_flush(dose, minute)
-    sample = Sample { minute, slot, dose, skipped: 0 }
-  } else if due > 0 {
-    dose = take_sample(recipe, slot)
-    skipped = due - 1
-    @rack.record_missed(if dose is none { skipped + 1 } else { skipped })
-    if dose is some(poured) {
-      @rack.record_dose(poured, minute)
-      if poured.is_good and @log.is_under_way() { @log.add_covered(@pacer.interval_m3(slot)) }
-    }
-
-    sample = Sample { minute, slot, dose, skipped }
-  }
-
-  // Every sample that was counted has now been recorded.
-  prove samples_due(@rack.bottles[slot]) - samples_due(old @rack.bottles[slot])
-    == if begins { 1 } else { due }
-  prove begins or @pacer.counted - old @pacer.counted == due * (old @pacer).interval_liters(slot)
-
-  if ends {
-    @log.end(minute)
-    @rack.close_if_used()
-  }
-
+  if creek == :settled and @log.is_under_way() { @end_storm(minute) }
   if @rack.open_slot() is none { @stop(:out_of_bottles(minute)) }
   sample
+}
+
+// Whether the battery is sure to last through the next sample, and the sleep after it. Between
+// storms, that sample can only be a first flush.
+fn Sampler.has_reserve(self) -> Bool {
+  dose_ml = if @is_waiting() { @rack.flush_ml } else { @rack.dose_ml }
+  Rig.read_battery() >= Recipe { hose: @hose, dose_ml }.max_charge() + rig.max_sleep_charge
+}
+
+// Returns none for a sampler that knows of no storms.
+fn Sampler.watch_creek(edit self, minute: Size) -> Creek? {
+  if edit @watch is some(watching) { watching.observe(minute, Rig.read_flow()) } else { none }
+}
+
+// Takes the first flush, and counts intervals from now.
+fn Sampler.begin_storm(edit self, minute: Size, slot: Slot, metered: Liters) -> Sample {
+  proved require slot == @rack.closed, @is_waiting()
+
+  dose = take_sample(Recipe { hose: @hose, dose_ml: @rack.flush_ml }, slot)
+  @rack.record_flush(dose, minute)
+  @log.begin(minute, slot, metered)
+  @pacer.restart(metered)
+  Sample { minute, slot, dose, skipped: 0 }
+}
+
+// If several samples are due, it takes just one, since water that's drawn after a peak would say
+// nothing about the peak. It's inline because most wakes find none due, and a call slows those
+// down.
+inline fn Sampler.sample_if_due(edit self, minute: Size, slot: Slot, metered: Liters) -> Sample? {
+  proved require slot == @rack.closed, not @is_waiting()
+
+  due = @pacer.take_due(slot, metered)
+  if @log.is_under_way() { @log.note_meter(metered, due, slot) }
+  if due == 0 { return none }
+
+  dose = take_sample(Recipe { hose: @hose, dose_ml: @rack.dose_ml }, slot)
+  skipped = due - 1
+  @rack.record_missed(if dose is none { skipped + 1 } else { skipped })
+  if dose is some(poured) {
+    @rack.record_dose(poured, minute)
+    if poured.is_good and @log.is_under_way() { @log.add_covered(@pacer.interval_m3(slot)) }
+  }
+
+  Sample { minute, slot, dose, skipped }
+}
+
+fn Sampler.miss_due_samples(edit self, slot: Slot, metered: Liters) {
+  proved require slot == @rack.closed, not @is_waiting()
+
+  due = @pacer.take_due(slot, metered)
+  if @log.is_under_way() { @log.note_meter(metered, due, slot) }
+  @rack.record_missed(due)
+}
+
+fn Sampler.end_storm(edit self, minute: Size) {
+  @log.end(minute)
+  @rack.close_if_used()
 }
 
 // Brings the rack and the storm log up to date as the bottles are collected. Samples may have
@@ -385,20 +403,11 @@ pub fn Sampler.collect_bottles(edit self) {
   }
 
   if @status is not :sampling or @is_waiting() { return }
-  slot = @open_slot()
-  due = take_due(edit @pacer, edit @log, slot, Rig.read_flow_meter())
-  @rack.record_missed(due)
+  @miss_due_samples(@open_slot(), Rig.read_flow_meter())
 }
 
 // Whether it's waiting for a storm. No samples fall due then.
 fn Sampler.is_waiting(self) -> Bool { @watch is not none and not @log.is_under_way() }
-
-// Returns how many samples have fallen due for that bottle, and brings any storm up to date.
-fn take_due(edit pacer: Pacer, edit log: StormLog, slot: Slot, metered: Liters) -> Size {
-  due = pacer.take_due(slot, metered)
-  if log.is_under_way() { log.note_meter(metered, due, slot) }
-  due
-}
 
 fn Sampler.open_slot(self) -> Slot {
   @rack.open_slot() else panic("sampling stops when the last bottle is closed")
