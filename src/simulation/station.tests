@@ -96,7 +96,7 @@ test "a sampler that waits for months powers down before its battery is flat" {
 test "a steady flow reads the same at every minute, even if it's on a half" {
   (flow, liters) = each((0.0015, 2), (1.0005, 1001), (77_777.7775, 77_777_778))
   for minute in 1..=97 {
-    between = flow_at(minute, Reading { minute: 0, flow }, Reading { minute: 97, flow })
+    between = flow_for_wake(minute, Reading { minute: 0, flow }, Reading { minute: 97, flow })
     expect machine.liters_per_second(between) == liters
   }
 }
@@ -123,7 +123,7 @@ test "on any rise or fall, however long, the flow is rounded to the nearest lite
   to = reading(below + above, half + step * (below + above - on_half))
   for minute in [on_half - 1, on_half, on_half + 1, lengths.0 % to.minute] {
     exact = half + step * (minute - on_half)
-    expect machine.liters_per_second(flow_at(minute, from, to)) == (exact + 500) / 1000
+    expect machine.liters_per_second(flow_for_wake(minute, from, to)) == (exact + 500) / 1000
   }
 }
 
