@@ -184,6 +184,7 @@ fn Sampler.begin_storm(edit self, minute: Size, slot: Slot, metered: Liters) -> 
 // down.
 inline fn Sampler.sample_if_due(edit self, minute: Size, slot: Slot, metered: Liters) -> Sample? {
   proved require slot == @rack.closed, not @is_waiting()
+  claim gives_each_interval_one_sample(old self, self)
 
   due = @pacer.take_due(slot, metered)
   if @log.is_under_way() { @log.note_meter(metered, due, slot) }
@@ -197,11 +198,14 @@ inline fn Sampler.sample_if_due(edit self, minute: Size, slot: Slot, metered: Li
     if poured.is_good and @log.is_under_way() { @log.add_covered(@pacer.interval_m3(slot)) }
   }
 
+  // Every sample that was counted has now been recorded.
+  prove samples_due(@rack.bottles[slot]) - samples_due(old @rack.bottles[slot]) == due
   Sample { minute, slot, dose, skipped }
 }
 
 fn Sampler.miss_due_samples(edit self, slot: Slot, metered: Liters) {
   proved require slot == @rack.closed, not @is_waiting()
+  claim gives_each_interval_one_sample(old self, self)
 
   due = @pacer.take_due(slot, metered)
   if @log.is_under_way() { @log.note_meter(metered, due, slot) }
